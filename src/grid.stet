@@ -83,7 +83,7 @@ pub fn Square.moved(self, point: Point, distance: Distance, size: MapSize) -> Sq
   if 0 <= column < size and 0 <= row < size { Square { column, row } } else { none }
 }
 
-pub fn column_letter(column: Coordinate) -> Char { Char('A' + u8(column)) }
+pub fn column_letter(column: Coordinate) -> Text { "{Char('A' + u8(column))}" }
 
 // Such as "C4".
 pub fn Square.reference(self) -> Text { "{column_letter(@column)}{@row + 1}" }

@@ -1,0 +1,36 @@
+// Details that bring a puzzle to life. None of them is a clue.
+import random
+import ./countryside { Countryside, Kind }
+import ./grid { Square }
+
+// These are short enough for any name to fit across one square.
+table stems(kind: Kind) -> Str {
+  :wood    => "Badger Fox Owl Stag Fern Hare Wren Raven Moss Briar Boar Robin Thorn Finch Nettle Stoat Witch Crow King's Monk's"
+  :lake    => "Heron Otter Pike Reed Swan Teal Silver Coot Lily Eel Frog Glass Moon Newt Rush Trout Still Grebe Deep Cold"
+  :village => "Al Bram Cal Dun Elm Fen Gil Hal Ink Kel Lud Mar Nut Ox Pen Rad Sel Tad Ul Wil"
+}
+
+table endings(kind: Kind) -> List<Text> {
+  :wood    => [" Wood", " Copse", " Grove", " Holt", " Chase", " Hurst", " Shaw"]
+  :lake    => [" Lake", " Mere", " Water", " Pool", " Tarn", " Loch", " Broad"]
+  :village => ["by", "ton", "wick", "ford", "thorpe", "bury", "stow"]
+}
+
+// Gives every landmark its own name.
+pub fn place_names(land: Countryside, number: u32) -> Map<Square, Text> {
+  var rng = random.stream(number, 1), names = Map<Square, Text>()
+  for kind in Kind.all {
+    var unused = List<Text>()
+    for stem in stems(kind).words() {
+      for ending in endings(kind) { unused.push("{stem}{ending}") }
+    }
+
+    rng.shuffle(edit unused)
+    for square in grid.squares(land.size) {
+      if land.at(square).kind != kind { continue }
+      names[square] = unused.pop() else panic("there are enough names for any invented map")
+    }
+  }
+
+  names
+}

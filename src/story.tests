@@ -1,0 +1,7 @@
+test "each landmark has its own name, even on the largest map" (number: u32) {
+  var rng = random.new(number)
+  land = countryside.invent(grid.max_size, edit rng)
+  names = place_names(land, number)
+  expect names.all((square, _) => land.at(square).is_landmark())
+  expect Set.of(names.values()).size == land.terrain.count(terrain => terrain.is_landmark())
+}
