@@ -34,3 +34,32 @@ pub fn place_names(land: Countryside, number: u32) -> Map<Square, Text> {
 
   names
 }
+
+const weather: List<Text> = [
+  "A cold, still dawn.",
+  "Frost on the wings.",
+  "A pink sunrise.",
+  "Drizzle, then sun.",
+  "A bumpy morning.",
+]
+
+const geese: List<Text> = [
+  "Pip", "Dumpling", "Mabel", "Scruff", "Biscuit", "Wobble", "Juniper", "Tuppence",
+]
+
+const antics: List<Text> = [
+  "honked the whole way",
+  "dawdled at the back, as usual",
+  "tried to sit on my wing",
+  "kept up for the very first time",
+  "wouldn't leave without a second breakfast",
+  "chased a dragonfly, but came back",
+]
+
+// A remark for the top of the diary.
+pub fn aside(number: u32) -> Text {
+  var rng = random.stream(number, 2)
+  "{pick(weather, edit rng)} {pick(geese, edit rng)} {pick(antics, edit rng)}."
+}
+
+fn pick(choices: [Text], edit rng: random.Rng) -> Text { choices[rng.below(choices.size)] }

@@ -1,0 +1,54 @@
+// The A4 page that each sheet is drawn on, at 96 units to the inch.
+import markup
+import ./level { Level }
+
+pub const width = 794
+const height = 1123
+pub const margin = 44
+
+const terrain_symbols: Html = embed "terrain.svg"
+const ornaments: Html = embed "ornaments.svg"
+
+// The number and level are printed on every sheet, to pair a puzzle with its key.
+pub fn svg(title: Str, number: u32, level: Level, body: [Html]) -> Text {
+  document: Html = """
+    <svg xmlns="http://www.w3.org/2000/svg" width="210mm" height="297mm" viewBox="0 0 {width} {height}"
+      font-family="Arial, 'Liberation Sans', Helvetica, sans-serif" fill="#33302a">
+    <title>{title}</title>
+    {terrain_symbols}{ornaments}<rect width="{width}" height="{height}" fill="#fff"/>
+    <text x="{margin}" y="68" font-family="Georgia, 'Liberation Serif', serif" font-size="32" font-weight="bold">{title}</text>
+    <text x="{margin}" y="89" font-size="13" fill="#6b6555">Puzzle {number}, {level.name}</text>
+    {body}</svg>
+
+    """
+  document.xml()
+}
+
+pub fn heading(x: Int, y: Int, words: Str) -> Html {
+  """
+    <text x="{x}" y="{y}" font-size="15" font-weight="bold">{words}</text>
+
+    """
+}
+
+// Lines of small print, where y is the first one's baseline.
+pub fn paragraph(x: Int, y: Int, lines: [Text]) -> Html {
+  var drawn = List<Html>()
+  for index, line in lines {
+    drawn.push("""
+      <text x="{x}" y="{y + 17 * index}" font-size="12.5">{line}</text>
+
+      """)
+  }
+
+  "{drawn}"
+}
+
+// An entry's number in a disc, centered on x and y.
+pub fn badge(x: Int, y: Int, number: Int, radius: Int = 10) -> Html {
+  """
+    <circle cx="{x}" cy="{y}" r="{radius}" fill="#1d3f72" stroke="#fff"/>
+    <text x="{x}" y="{y + radius * 4 / 9}" font-size="{radius * 5 / 4}" font-weight="bold" text-anchor="middle" fill="#fff">{number}</text>
+
+    """
+}
