@@ -12,11 +12,15 @@ test "the diary is as long as the level says" with scenarios {
   })
 }
 
-test "the sheet is saved under its number and level" with scenarios {
+test "the sheet and the key are saved under their number and level" with scenarios {
   with_tool(() => {
-    expect run_command("sheets -n 7").stdout.ends_with("Saved flock-7-medium-puzzle.svg.\n")
+    expect run_command("sheets -n 7").stdout
+      .ends_with("Saved flock-7-medium-puzzle.svg and flock-7-medium-key.svg.\n")
+    expect read_file("sheets/flock-7-medium-key.svg") is some(key)
+      and key.contains("It set out from")
     expect read_file("sheets/flock-7-medium-puzzle.svg") is some(svg)
       and svg.contains("Puzzle 7, medium")
+      and not svg.contains("It set out from")
   })
 }
 

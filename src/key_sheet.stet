@@ -1,0 +1,222 @@
+// The teacher's key: the real journey, and a small map of the candidates after each entry.
+import markup
+import unicode/wrapping
+import ./diary { Entry }
+import ./grid { MapSize, Position }
+import ./level { Level }
+import ./map_drawing { Frame, cell }
+import ./page { margin }
+import ./puzzle { Puzzle }
+import ./story
+import ./tracker { Candidate, leads_to }
+import ./wording
+
+const journey_frame = Frame { x: 62, y: 130, width: 360, font_size: 12 }
+const panels_y = 574
+const panel_height = 256
+const max_panel_map_width = 192
+
+// What one entry does to the search.
+data Stage {
+  flock: Position,
+  fitting: List<Candidate>,
+  ruled_out: List<Candidate>,  // As they were before the entry. The first entry's aren't listed.
+}
+
+fn stage_after(puzzle: Puzzle, index: Size) -> Stage {
+  require index < puzzle.entries.size
+  claim every candidate: Candidate {
+    result.fitting.has(candidate)
+      == (leads_to(puzzle.land, puzzle.entries[..index + 1], candidate.start) == candidate.now)
+  }
+
+  claim leads_to(puzzle.land, puzzle.entries[..index + 1], puzzle.start) == result.flock
+
+  fitting = tracker.candidates(puzzle.land, puzzle.entries[..index + 1])
+  flock = fitting.first_where(candidate => candidate.start == puzzle.start)?.now
+    else panic("a puzzle's start fits every entry")
+  var ruled_out: List<Candidate> = if index == 0 {
+    []
+  } else {
+    tracker.candidates(puzzle.land, puzzle.entries[..index])
+  }
+
+  ruled_out.retain(earlier => not fitting.any(candidate => candidate.start == earlier.start))
+  Stage { flock, fitting, ruled_out }
+}
+
+pub fn draw(puzzle: Puzzle, number: u32, level: Level) -> Text {
+  land = puzzle.land
+  names = story.place_names(land, number)
+  stages = List.filled_by(puzzle.entries.size, index => stage_after(puzzle, index))
+  var answer = "The flock landed in square {puzzle.landing.square.reference()}"
+  if names.get(puzzle.landing.square) is some(name) { answer.add(", at {name}") }
+  answer.add(". It set out from {position_words(puzzle.start)}.")
+
+  layers = map_drawing.tiles(land) + route(stages, land.size) + map_drawing.labels(names, land.size)
+  var body: List<Html> = [
+    page.heading(margin, 114, answer),
+    journey_frame.around(land.size, layers),
+    worked_diary(puzzle.entries, stages),
+    panels_legend(),
+  ]
+  for index, stage in stages { body.push(panel(puzzle, index, stage)) }
+  page.svg("Where the Flock Landed: the Key", number, level, body)
+}
+
+fn position_words(position: Position) -> Text {
+  "{position.square.reference()}, facing {position.heading.name}"
+}
+
+// The flock's track, with each entry's number where it was written, and the plane where it landed.
+fn route(stages: [Stage], size: MapSize) -> List<Html> {
+  centers = stages.map(stage => map_drawing.center(stage.flock.square, size))
+  points = centers.map(((x, y)) => "{x},{y}").join(" ")
+  var drawn: List<Html> = [
+    veil(size, 0.3),
+    """
+      <g fill="none" stroke-linejoin="round">
+      <polyline points="{points}" stroke="#fff" stroke-width="12"/>
+      <polyline class="route" points="{points}" stroke="#c8402f" stroke-width="6"/>
+      </g>
+
+      """,
+  ]
+  for index, (x, y) in centers {
+    drawn.push(
+      if index < stages.size - 1 {
+        page.badge(x, y, index + 1, radius: 16)
+      } else {
+        """
+          <circle cx="{x}" cy="{y}" r="20" fill="#fff" stroke="#c8402f" stroke-width="3"/>
+          <use href="#plane" transform="translate({x} {y}) rotate({stages[index].flock.heading.degrees}) scale(0.7)"/>
+
+          """
+      }
+    )
+  }
+
+  drawn
+}
+
+// Fades the map, so that what's drawn over it stands out.
+fn veil(size: MapSize, opacity: F64) -> Html {
+  """
+    <rect width="{size * cell}" height="{size * cell}" fill="#fff" opacity="{opacity}"/>
+
+    """
+}
+
+// The diary again, with where the flock really was at each entry.
+fn worked_diary(entries: [Entry], stages: [Stage]) -> Html {
+  x = journey_frame.x + journey_frame.width + 44
+  var drawn = List<Html>()
+  for index, line in wording.diary_lines(entries) {
+    y = journey_frame.y + 12 + index * (journey_frame.width + 8) / entries.size
+    drawn.push("""
+      {page.badge(x - 16, y - 4, index + 1)}<text x="{x}" y="{y}" font-size="12.5" font-weight="bold">{position_words(stages[index].flock)}</text>
+      {small_print(x, y + 14, line, page.width - margin - x)}
+      """)
+  }
+
+  "{drawn}"
+}
+
+// SVG doesn't wrap text, so this estimates each word's width.
+fn small_print(x: Int, y: Int, words: Str, width: Int) -> List<Html> {
+  var drawn = List<Html>()
+  for index, line in wrapping.at_spaces(words, F64(width), word => 5.2 * F64(word.char_count())) {
+    drawn.push("""
+      <text class="small" x="{x}" y="{y + 12 * index}" font-size="10">{line}</text>
+
+      """)
+  }
+
+  drawn
+}
+
+// The marks differ in shape or outline as well as color, for a key that's printed in gray.
+table Mark  | fill: Literal | outline: Literal | meaning: Str {
+  flock     | "#f4c542"     | "#c8402f"        | "the real flock"
+  fits      | "#1d3f72"     | "#1d3f72"        | "also fits so far"
+  ruled_out | "#fff"        | "#666"           | "ruled out by what the pilot saw"
+}
+
+// In a shared square, an arrow shrinks toward the side that it faces, so that four don't overlap.
+fn arrow(mark: Mark, x: Int, y: Int, degrees: Int, is_shared: Bool = false) -> Html {
+  shape: Literal = if is_shared { "M0-31l10 19h-20z" } else { "M0-22l19 42l-19-11l-19 11z" }
+  """
+    <path class="{mark}" transform="translate({x} {y}) rotate({degrees})" d="{shape}" fill="{mark.fill}" stroke="{mark.outline}" stroke-width="4" stroke-linejoin="round"/>
+
+    """
+}
+
+fn panels_legend() -> Html {
+  var drawn: List<Html> = [page.heading(margin, panels_y - 38, "How the candidates dwindle")]
+  for index, mark in Mark.all {
+    drawn.push("""
+      <g transform="translate({350 + 118 * index} {panels_y - 38})">
+      <g transform="scale(0.35)">{arrow(mark, 0, -12, 0)}</g>
+      <text x="11" font-size="11">{mark.meaning}</text>
+      </g>
+
+      """)
+  }
+
+  drawn.push(page.paragraph(margin, panels_y - 18, [
+    "Arrows show where the plane could be after each entry. A journey that leaves the map is ruled out, and has no arrow.",
+  ]))
+  "{drawn}"
+}
+
+// The panels are set out in two rows.
+fn panel(puzzle: Puzzle, index: Size, stage: Stage) -> Html {
+  columns = puzzle.entries.size.ceil_div(2)
+  slot = (page.width - 2 * margin) / columns
+  width = min(slot - 20, max_panel_map_width)
+  x = margin + slot * (index % columns) + (slot - width) / 2 + 6
+  y = panels_y + panel_height * (index / columns)
+
+  size = puzzle.land.size
+  layers =
+    map_drawing.tiles(puzzle.land) + [veil(size, 0.55)] + arrows(stage, puzzle.entries[index], size)
+  map = Frame { x, y: y + 22, width, font_size: 8 }.around(size, layers)
+  count =
+    page.heading(x + 26, y + 13, stage.fitting.size.with_noun("position fits", "positions fit"))
+  caption = small_print(x, y + width + 48, ruled_out_words(stage.ruled_out), width)
+  """
+    <g class="panel">
+    {page.badge(x + 10, y + 8, index + 1)}{count}{map}{caption}</g>
+
+    """
+}
+
+fn arrows(stage: Stage, entry: Entry, size: MapSize) -> List<Html> {
+  var marks = List<(Mark, Position)>()
+  for candidate in stage.ruled_out {
+    if entry.leg?.flown_from(candidate.now, size) is some(reached) {
+      marks.push((:ruled_out, reached))
+    }
+  }
+
+  for candidate in stage.fitting {
+    marks.push((if candidate.now == stage.flock { :flock } else { :fits }, candidate.now))
+  }
+
+  marks.map(((mark, position)) => {
+    (x, y) = map_drawing.center(position.square, size)
+    is_shared = marks.count(((_, other)) => other.square == position.square) > 1
+    arrow(mark, x, y, position.heading.degrees, is_shared)
+  })
+}
+
+// Names each candidate by its start, as a pupil would have listed it.
+fn ruled_out_words(ruled_out: [Candidate]) -> Text {
+  if ruled_out.is_empty() { return "" }
+  starts = ruled_out.map(candidate => {
+    initial = candidate.start.heading.name.first_bytes(1).upper_ascii()
+    "{candidate.start.square.reference()}({initial})"
+  })
+
+  "Starts ruled out: {starts.join(", ")}"
+}

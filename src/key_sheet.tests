@@ -1,0 +1,17 @@
+import ./fixtures { at, valley, valley_diary }
+
+test "the last stage has the flock alone, and names the start that was ruled out" {
+  stage = stage_after(Puzzle(valley(), valley_diary()), 2)
+  expect stage.flock == at("A2", :south)
+  expect stage.fitting.size == 1
+  expect ruled_out_words(stage.ruled_out) == "Starts ruled out: B1(E)"
+}
+
+test "the key gives the answer, the route and a panel for each entry" {
+  svg = draw(Puzzle(valley(), valley_diary()), 1, :easy)
+  expect svg.contains("The flock landed in square A2, at ")
+  expect svg.contains("It set out from B3, facing west.")
+  expect svg.contains(`class="route" points="90,30 30,30 30,90"`)
+  expect (svg.count(">2 positions fit<"), svg.count(">1 position fits<")) == (2, 1)
+  expect svg.contains(`class="ruled_out" transform="translate(150 90) rotate(0)"`)  // C2
+}
