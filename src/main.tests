@@ -1,5 +1,6 @@
 // These tests run the real main on a simulated machine.
 import server/scenarios { read_file, run_command }
+import ./pupil
 
 fn with_tool(scene: fn()) {
   scenarios.run(main, autostart: false, files: [("notes", "")], scene)
@@ -34,5 +35,58 @@ test "a folder that can't be made is reported, and nothing is called saved" with
     outcome = run_command("notes -n 7")
     expect (outcome.exit_code, outcome.stdout) == (1, "")
     expect outcome.stderr.starts_with("flock: \"notes\": ")
+  })
+}
+
+fn expect_pupil_agrees_with_key(sheet: Str, key: Str) {
+  pictures = pupil.read_map(sheet)
+  diary = pupil.read_diary(sheet)
+  expect pupil.read_map(key) == pictures
+
+  after_first = pupil.solve(pictures, diary[..1])
+  expect Set.of(after_first.map((start, _) => (start.x, start.y))).size > 1
+
+  journeys = pupil.solve(pictures, diary)
+  expect journeys.size == 1
+  for start, end in journeys {
+    expect key.contains("landed in square {end.reference(pictures)}, at {end.place_name(sheet)}.")
+    expect key.contains("It set out from {start.reference(pictures)}, facing {start.facing()}.")
+  }
+
+  panels = key.split_text(`<g class="panel">`).list()
+  expect panels.size == 1 + diary.size
+  var before = after_first
+  for count in 1..=diary.size {
+    panel = panels[count]
+    fitting = pupil.solve(pictures, diary[..count])
+    flock = pupil.read_arrows(panel, "flock")
+    drawn = flock + pupil.read_arrows(panel, "fits")
+    expect flock == [fitting[journeys.keys()[0]]]
+    expect drawn.size == fitting.size and Set.of(drawn) == Set.of(fitting.values())
+    expect panel.contains(">{fitting.size} position")
+    for start, _ in before {
+      name = "{start.reference(pictures)}({start.facing()[..1].upper_ascii()})"
+      expect panel.contains(name) == not fitting.has(start)
+    }
+
+    before = fitting
+  }
+}
+
+test "a pupil with only the printed sheet finds what the key shows" (number: u32, level: Level) {
+  puzzle = maker.make(number, level)
+  expect_pupil_agrees_with_key(
+    puzzle_sheet.draw(puzzle.land, puzzle.entries, number, level),
+    key_sheet.draw(puzzle, number, level),
+  )
+}
+
+test "a pupil can solve the files that the command saves" with scenarios {
+  level = each("easy", "medium", "hard")
+  with_tool(() => {
+    expect run_command("sheets -n 4294967295 -l {level}").exit_code == 0
+    sheet = read_file("sheets/flock-4294967295-{level}-puzzle.svg") else panic("there's no sheet")
+    key = read_file("sheets/flock-4294967295-{level}-key.svg") else panic("there's no key")
+    expect_pupil_agrees_with_key(sheet, key)
   })
 }
