@@ -31,3 +31,19 @@ test "a number always makes the same puzzle, and the next makes another" {
   expect make(7, :medium) == make(7, :medium)
   expect make(7, :medium).land != make(8, :medium).land
 }
+
+test "a flight covers some ground, and never crosses its own track" (number: u32, level: Level) {
+  puzzle = make(number, level)
+  var position = copy puzzle.start, track: List<grid.Square> = [puzzle.start.square]
+  for leg in puzzle.entries.filter_map(entry => entry.leg) {
+    position.heading = position.heading.toward(leg.turn)
+    for _ in 0..leg.distance {
+      position.square = position.square.moved(position.heading.point, 1, puzzle.land.size)
+        else panic("it left the map")
+      track.push(position.square)
+    }
+  }
+
+  expect Set.of(track).size == track.size
+  expect F64(track.size - 1) >= 1.5 * F64(level.legs)
+}

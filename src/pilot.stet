@@ -16,7 +16,7 @@ type Flight {
   fitting: List<Candidate>,
 }
 
-// Returns the diary of a flight from `start`, or none if the flight comes to a dead end.
+// Returns the diary of a flight from `start`, or none if it's dull or comes to a dead end.
 pub fn fly(land: Countryside, start: Position, level: Level, edit rng: random.Rng) -> List<Entry>? {
   side: Side = if rng.chance(0.5) { :left } else { :right }
   take_off = try first_entry(land, start, side, level.min_starts)
@@ -29,13 +29,14 @@ pub fn fly(land: Countryside, start: Position, level: Level, edit rng: random.Rn
     choices.retain(next => next.can_finish(land, legs_after))
     rng.shuffle(edit choices)  // This breaks ties.
 
-    // Left to chance, one sighting rules out most candidates. Aim to lose only a third of them.
+    // Left to chance, one sighting rules out most candidates. Aim to lose only a third of them,
+    // by the longest leg that does so.
     target = flight.fitting.size * 2 / 3
-    best = try choices.find_min_by(next => (next.fitting.size - target).abs())
+    best = try choices.find_min_by(next => ((next.fitting.size - target).abs(), -next.track.size))
     flight = choices.swap_remove(best)
   }
 
-  if flight.has_turned(:left) and flight.has_turned(:right) { flight.entries } else { none }
+  if flight.is_interesting() { flight.entries } else { none }
 }
 
 // Returns none if there's no landmark at the place.
@@ -124,6 +125,13 @@ fn is_same_subject(a: Sighting, b: Sighting) -> Bool {
 fn Flight.can_finish(self, land: Countryside, legs_to_come: Size) -> Bool {
   if legs_to_come > 0 { return @fitting.size > legs_to_come }
   @fitting.size == 1 and land.at(@position.square).is_landmark()
+}
+
+// Short hops keep the most candidates alive, so a flight would otherwise huddle in one corner.
+fn Flight.is_interesting(self) -> Bool {
+  legs = @entries.size - 1
+  squares_flown = @track.size - 1
+  @has_turned(:left) and @has_turned(:right) and 2 * squares_flown >= 3 * legs
 }
 
 fn Flight.has_turned(self, side: Side) -> Bool { @entries.any(entry => entry.leg?.turn == side) }

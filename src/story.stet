@@ -16,19 +16,17 @@ table endings(kind: Kind) -> List<Text> {
   :village => ["by", "ton", "wick", "ford", "thorpe", "bury", "stow"]
 }
 
-// Gives every landmark its own name.
+// Gives every landmark its own name. A stem only comes round again when all have been used, and
+// then with the next ending, so that neighbors aren't easy to mix up.
 pub fn place_names(land: Countryside, number: u32) -> Map<Square, Text> {
   var rng = random.stream(number, 1), names = Map<Square, Text>()
   for kind in Kind.all {
-    var unused = List<Text>()
-    for stem in stems(kind).words() {
-      for ending in endings(kind) { unused.push("{stem}{ending}") }
-    }
-
-    rng.shuffle(edit unused)
-    for square in grid.squares(land.size) {
-      if land.at(square).kind != kind { continue }
-      names[square] = unused.pop() else panic("there are enough names for any invented map")
+    var firsts = stems(kind).words().list(), lasts = endings(kind)
+    rng.shuffle(edit firsts)
+    rng.shuffle(edit lasts)
+    for index, square in grid.squares(land.size).filter(square => land.at(square).kind == kind) {
+      (round, stem) = (index / firsts.size, index % firsts.size)
+      names[square] = "{firsts[stem]}{lasts[(stem + round) % lasts.size]}"
     }
   }
 
