@@ -13,8 +13,8 @@ import ./wording
 
 const journey_frame = Frame { x: 62, y: 130, width: 360, font_size: 12 }
 const panels_y = 574
-const panel_height = 256
-const max_panel_map_width = 192
+const panel_height = 268  // This leaves room for the longest caption at any level.
+const max_panel_map_width = 180
 
 // What one entry does to the search.
 data Stage {
