@@ -93,10 +93,6 @@ pub fn squares(size: MapSize) -> List<Square> {
 
   var found = List<Square>()
   for row in 0..size {
-    invariant every square: Square {
-      found.has(square) == (square.column < size and square.row < row)
-    }
-
     for column in 0..size {
       invariant every square: Square {
         found.has(square)

@@ -28,6 +28,7 @@ pub fn candidates(land: Countryside, entries: [Entry]) -> List<Candidate> {
 
   var fitting = grid.positions(land.size).map(start => Candidate { start, now: start })
   for index, entry in entries {
+    // The claim holds of the entries that have been read so far.
     invariant every candidate: Candidate {
       fitting.has(candidate) == (leads_to(land, entries[..index], candidate.start) == candidate.now)
     }
