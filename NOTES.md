@@ -13,3 +13,18 @@
 4. After each entry, the key shows every position that still fits, and no other.
 5. A pupil who follows the printed words across the printed map lands where the key says.
 6. The pupil's sheet doesn't name or mark the start or the landing place.
+
+## Other rules
+- In each entry the plane turns or keeps straight on, then flies one to three squares along a row or
+  a column, and then the pilot looks.
+- A sighting is of the square below, of the very next square in some direction, or of the plane's
+  heading on the compass.
+- A journey doesn't fit if it leaves the map, or needs a sighting past the edge. The sheet says so.
+- Columns are lettered from the west, and rows are numbered from the south.
+- A sighting gets vaguer in two steps: "a pine wood", "a wood", "a landmark in the mist". The first
+  entry is also made vaguer if it leaves fewer starts than the level wants.
+- The flight starts and ends at a named landmark, never crosses its own track, and averages at least
+  one and a half squares a leg.
+- After the take-off, entries use the compass and the pilot's sides by turns, and no description is
+  used twice. Only the last entry leaves a single candidate.
+- The command prints the diary but never the answer, so it can be run in front of a class.
