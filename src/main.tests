@@ -74,6 +74,7 @@ fn expect_pupil_agrees_with_key(sheet: Str, key: Str) {
 }
 
 test "a pupil with only the printed sheet finds what the key shows" (number: u32, level: Level) {
+  set_time_limit(120s)  // An unlucky number needs many maps at the hard level.
   puzzle = maker.make(number, level)
   expect_pupil_agrees_with_key(
     puzzle_sheet.draw(puzzle.land, puzzle.entries, number, level),

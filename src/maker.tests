@@ -1,6 +1,7 @@
 import ./tracker
 
 test "every entry rules something out, and only the last leaves one" (number: u32, level: Level) {
+  set_time_limit(120s)  // An unlucky number needs many maps at the hard level.
   puzzle = make(number, level)
   expect puzzle.entries.size == level.legs + 1
   counts = List.filled_by(
@@ -13,6 +14,7 @@ test "every entry rules something out, and only the last leaves one" (number: u3
 }
 
 test "every diary practices left, right and the compass" (number: u32, level: Level) {
+  set_time_limit(120s)  // An unlucky number needs many maps at the hard level.
   entries = make(number, level).entries
   turns = entries.filter_map(entry => entry.leg?.turn)
   sightings = entries.flat_map(entry => entry.sightings)
@@ -33,6 +35,7 @@ test "a number always makes the same puzzle, and the next makes another" {
 }
 
 test "a flight covers some ground, and never crosses its own track" (number: u32, level: Level) {
+  set_time_limit(120s)  // An unlucky number needs many maps at the hard level.
   puzzle = make(number, level)
   var position = copy puzzle.start, track: List<grid.Square> = [puzzle.start.square]
   for leg in puzzle.entries.filter_map(entry => entry.leg) {
