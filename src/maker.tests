@@ -1,4 +1,6 @@
+import ./story
 import ./tracker
+import ./wording
 
 test "every entry rules something out, and only the last leaves one" (number: u32, level: Level) {
   set_time_limit(120s)  // An unlucky number needs many maps at the hard level.
@@ -49,4 +51,93 @@ test "a flight covers some ground, and never crosses its own track" (number: u32
 
   expect Set.of(track).size == track.size
   expect F64(track.size - 1) >= 1.5 * F64(level.legs)
+}
+
+// All that a key has to share with a sheet that was printed earlier, however they're drawn.
+fn summary(number: u32, level: Level) -> Text {
+  puzzle = make(number, level)
+  land = puzzle.land
+  names = story.place_names(land, number)
+  var lines = List<Text>()
+  for row in reverse 0..land.size {
+    squares = grid.squares(land.size).filter(square => square.row == row)
+    initials = squares.map(square => initial(land.at(square))).join("")
+    lines.push(
+      "{initials} {squares.filter_map(square => copy names.get(square)).join(", ")}".trim()
+    )
+  }
+
+  lines += wording.diary_lines(puzzle.entries)
+  lines.push(
+    [puzzle.start, puzzle.landing]
+      .map(position => "{position.square.reference()} {position.heading.name}")
+      .join(" to ")
+  )
+  lines.join("\n")
+}
+
+fn initial(terrain: countryside.Terrain) -> Text {
+  if terrain.is_landmark() { terrain.name.first_bytes(1) } else { "." }
+}
+
+// A teacher reprints a lost key from the number on an old sheet, so no update may change a puzzle.
+// These were read off the first version's sheets: if one differs, mend the program.
+test "easy puzzle 3 is the same as ever" {
+  expect summary(3, :easy) == """
+    ccwi.. Dunby, Ludthorpe, Selwick, Reed Pool
+    w.o..i Penstow, Fox Holt, Trout Lake
+    ..p..w Robin Shaw, Marford
+    pc.b.. Boar Wood, Wilbury, Rush Broad
+    opi.bb Fern Hurst, Owl Copse, Moon Loch, Coot Tarn, Still Mere
+    ....o. Briar Grove
+    We took off. Below us was a wood. On our right was a wood.
+    We turned right and flew one square. To the south were open fields.
+    We turned left and flew three squares. On our left was a lake.
+    We turned left, flew one square and landed. To the south was a village with a windmill.
+    C5 east to F5 north
+    """
+}
+
+test "medium puzzle 0 is the same as ever" {
+  expect summary(0, :medium) == """
+    i..po.c. Eel Loch, Thorn Copse, Badger Hurst, Penthorpe
+    .pcw.p.. Stoat Shaw, Nutby, Dunstow, Monk's Chase
+    ow.pwc.. Owl Wood, Halton, Finch Grove, Ulwick, Elmford
+    .b.c...w Newt Pool, Selthorpe, Albury
+    .w..p..i Inkstow, Fox Holt, Reed Tarn
+    .boc.io. Teal Broad, Stag Copse, Radby, Glass Mere, Crow Hurst
+    ..i.bb.. Moon Loch, Trout Lake, Silver Water
+    .ib....o Frog Tarn, Deep Pool, Hare Chase
+    We took off. Below us was a wood. On our left was a village.
+    We kept straight on and flew three squares. To the south were open fields.
+    We turned left and flew one square. On our left was a wood.
+    We turned left and flew three squares. To the north was a pine wood.
+    We kept straight on and flew two squares. On our right was a village.
+    We turned right, flew one square and landed. To the west was a village with a windmill.
+    D8 west to F6 south
+    """
+}
+
+test "hard puzzle 4294967295 is the same as ever" {
+  expect summary(4294967295, :hard) == """
+    wb.iw...oo Bramby, Newt Pool, Rush Water, Tadton, Thorn Copse, Wren Grove
+    .....pbi.. Crow Hurst, Eel Broad, Deep Mere
+    .p.wpccbop Hare Holt, Wilbury, Stoat Chase, Oxthorpe, Halstow, Still Loch, Robin Shaw, Witch Wood
+    ..pbp.ico. Briar Hurst, Swan Tarn, Raven Copse, Pike Lake, Alford, Monk's Grove
+    oi.w.op... Stag Chase, Lily Water, Marwick, Fox Shaw, King's Wood
+    ..bwio.w.. Frog Mere, Ulby, Grebe Pool, Badger Holt, Nutton
+    op.obciccw Nettle Hurst, Owl Copse, Moss Grove, Cold Loch, Elmford, Heron Broad, Penbury, Inkthorpe, Ludstow
+    cp..b.wc.. Gilby, Boar Wood, Teal Lake, Kelton, Selwick
+    bc.iwb.... Silver Pool, Dunthorpe, Glass Water, Radstow, Otter Tarn
+    .......ii. Coot Broad, Trout Mere
+    We took off. Below us was a lake. On our left was a village.
+    We turned left and flew one square. To the west was a lake.
+    We kept straight on and flew one square. On our left were open fields.
+    We turned left and flew one square. To the south-west was a village.
+    We turned left and flew two squares. On our left was a lake with a boat.
+    We turned right and flew one square. My compass showed we were facing north.
+    We turned right and flew three squares. On our left was a village with a church.
+    We turned left, flew three squares and landed. To the south-east was an oak wood.
+    E4 south to H9 north
+    """
 }
