@@ -1,6 +1,7 @@
 // What a diary's entries say, and what it means for a position to fit one.
 import ./countryside { Countryside, Kind, Terrain }
 import ./grid { Distance, Heading, MapSize, Point, Position, Side, Square }
+import ./meaning
 
 // Where the pilot looks: straight down, or at the next square in some direction.
 pub type Place = below | side(Side) | bearing(Point)
@@ -8,6 +9,9 @@ pub type Place = below | side(Side) | bearing(Point)
 // Returns none if the place is past the edge of the map.
 pub fn Place.seen_from(self, position: Position, size: MapSize) -> Square? {
   claim if result is some(square) { square.is_within(size) }
+  claim every square: Square {
+    (result == square) == meaning.is_at_place(square, self, position, size)
+  }
 
   match self {
     :below => if position.square.is_within(size) { position.square } else { none }
@@ -20,6 +24,8 @@ pub fn Place.seen_from(self, position: Position, size: MapSize) -> Square? {
 pub type Description = exactly(Terrain) | any_of(Kind) | some_landmark
 
 pub fn Description.matches(self, terrain: Terrain) -> Bool {
+  claim result == meaning.describes(self, terrain)
+
   match self {
     :exactly(form) => terrain == form
     :any_of(kind) => terrain.kind == kind
@@ -45,6 +51,8 @@ pub fn Description.vaguer(self) -> Description? {
 pub type Sighting = ground(Place, Description) | compass(Heading)
 
 pub fn Sighting.is_true(self, land: Countryside, position: Position) -> Bool {
+  claim result == meaning.sees(position, self, land)
+
   match self {
     :ground(place, description) =>
       place.seen_from(position, land.size) is some(square) and description.matches(land.at(square))
@@ -57,6 +65,10 @@ pub data Leg { turn: Side, distance: Distance }
 
 // Returns none if the plane would leave the map.
 pub fn Leg.flown_from(self, position: Position, size: MapSize) -> Position? {
+  claim every to: Position {
+    (result == to) == meaning.leg_reaches(self, position, to, size)
+  }
+
   heading = position.heading.toward(@turn)
   Position { square: try position.square.moved(heading.point, @distance, size), heading }
 }
@@ -66,6 +78,10 @@ pub data Entry { leg: Leg?, sightings: List<Sighting> }
 
 // Returns where this entry leaves a plane that was at `from`, or none if it doesn't fit.
 pub fn Entry.follow(self, land: Countryside, from: Position) -> Position? {
+  claim every end: Position {
+    (result == end) == meaning.entry_leads(self, land, from, end)
+  }
+
   to = if @leg is some(leg) { try leg.flown_from(from, land.size) } else { from }
   if @sightings.all(sighting => sighting.is_true(land, to)) { to } else { none }
 }

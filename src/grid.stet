@@ -1,4 +1,5 @@
 // Squares, compass directions and the pilot's left and right.
+import ./meaning
 
 pub const max_size = 26  // Each column is named by one letter.
 
@@ -77,6 +78,10 @@ pub fn Square.is_within(self, size: MapSize) -> Bool { @column < size and @row <
 // Returns none if that would be past the edge of the map.
 pub fn Square.moved(self, point: Point, distance: Distance, size: MapSize) -> Square? {
   claim if result is some(square) { square.is_within(size) }
+  claim every square: Square {
+    (result == square)
+      == (meaning.is_on_map(square, size) and meaning.lies_toward(square, self, point, distance))
+  }
 
   column = @column + point.eastward * distance
   row = @row + point.northward * distance
