@@ -41,6 +41,13 @@ pub fn Description.vaguer(self) -> Description? {
     }
   }
 
+  // It really is vaguer, and only fields and the vaguest landmark have nowhere to go.
+  claim if result is some(blurred) {
+    any terrain in Terrain.all { blurred.matches(terrain) and not @matches(terrain) }
+  }
+
+  claim (result is none) == (self is :exactly(:fields) | :some_landmark)
+
   match self {
     :exactly(form) => :any_of(try form.kind)
     :any_of(_) => :some_landmark
@@ -95,6 +102,12 @@ pub fn Entry.vaguer(self) -> Entry? {
         if @follow(land, from) is some(to) { blurred.follow(land, from) == to }
       }
     }
+  }
+
+  // It changes the entry whenever some sighting can be blurred.
+  claim result != self
+  claim (result is none) == every seen in @sightings {
+    if seen is :ground(_, words) { words.vaguer() is none }
   }
 
   exact = @sightings.find_where(seen => seen is :ground(_, :exactly(form)) and form.is_landmark())

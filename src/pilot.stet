@@ -5,7 +5,7 @@ import ./diary { Entry, Leg, Place, Sighting }
 import ./grid { Position, Side, Square }
 import ./level { Level }
 import ./puzzle { gives_position_away }
-import ./tracker { Candidate }
+import ./tracker { Candidate, leads_to }
 
 const longest_leg = 3
 
@@ -49,6 +49,14 @@ fn exact_landmark(land: Countryside, position: Position, place: Place) -> Sighti
 // while it gives the position away or leaves too few starts. Returns none if either landmark is
 // missing, or if no wording is vague enough.
 fn first_entry(land: Countryside, start: Position, side: Side, min_starts: Size) -> Entry? {
+  // However often it's rewritten, it's true of the real start, and fits some other square too.
+  claim if result is some(written) { leads_to(land, [written], start) == start }
+  claim if result is some(written) {
+    any other: Position {
+      other.square != start.square and leads_to(land, [written], other) is not none
+    }
+  }
+
   below = try exact_landmark(land, start, :below)
   beside = try exact_landmark(land, start, :side(side))
   var entry = Entry { leg: none, sightings: [below, beside] }
