@@ -95,6 +95,7 @@ pub fn Square.reference(self) -> Text { "{column_letter(@column)}{@row + 1}" }
 
 pub fn squares(size: MapSize) -> List<Square> {
   claim every square: Square { result.has(square) == square.is_within(size) }
+  claim result.all_distinct(square => square)
 
   var found = List<Square>()
   for row in 0..size {
@@ -114,6 +115,19 @@ pub fn squares(size: MapSize) -> List<Square> {
 
 pub fn positions(size: MapSize) -> List<Position> {
   claim every position: Position { result.has(position) == position.square.is_within(size) }
+  claim result.all_distinct(position => position)
 
-  squares(size).flat_map(square => Heading.all.map(heading => Position { square, heading }))
+  all_squares = squares(size)
+  var found = List<Position>()
+  for index, square in all_squares {
+    invariant every position: Position {
+      found.has(position) == all_squares[..index].has(position.square)
+    }
+
+    invariant found.all_distinct(position => position)
+
+    found += Heading.all.map(heading => Position { square, heading })
+  }
+
+  found
 }

@@ -14,6 +14,10 @@ pub data Candidate { start: Position, now: Position }
 
 // The candidates that fit one more entry.
 pub fn narrow(land: Countryside, before: [Candidate], entry: Entry) -> List<Candidate> {
+  claim if before.all_distinct(candidate => candidate.start) {
+    result.all_distinct(candidate => candidate.start)
+  }
+
   before.filter_map(candidate => Candidate {
     ..candidate,
     now: try entry.follow(land, candidate.now),
@@ -26,12 +30,17 @@ pub fn candidates(land: Countryside, entries: [Entry]) -> List<Candidate> {
     result.has(candidate) == (leads_to(land, entries, candidate.start) == candidate.now)
   }
 
+  // So the list's size is the number of starts that fit.
+  claim result.all_distinct(candidate => candidate.start)
+
   var fitting = grid.positions(land.size).map(start => Candidate { start, now: start })
   for index, entry in entries {
     // The claim holds of the entries that have been read so far.
     invariant every candidate: Candidate {
       fitting.has(candidate) == (leads_to(land, entries[..index], candidate.start) == candidate.now)
     }
+
+    invariant fitting.all_distinct(candidate => candidate.start)
 
     prove every candidate: Candidate {
       narrow(land, fitting, entry).has(candidate)
