@@ -32,6 +32,14 @@ fn stage_after(puzzle: Puzzle, index: Size) -> Stage {
 
   claim leads_to(puzzle.land, puzzle.entries[..index + 1], puzzle.start) == result.flock
 
+  // The starts that it rules out are those that fitted until this entry, and don't fit it.
+  claim every candidate: Candidate {
+    result.ruled_out.has(candidate)
+      == (index > 0
+        and leads_to(puzzle.land, puzzle.entries[..index], candidate.start) == candidate.now
+        and leads_to(puzzle.land, puzzle.entries[..index + 1], candidate.start) is none)
+  }
+
   fitting = tracker.candidates(puzzle.land, puzzle.entries[..index + 1])
   flock = fitting.first_where(candidate => candidate.start == puzzle.start)?.now
     else panic("a puzzle's start fits every entry")
@@ -39,6 +47,12 @@ fn stage_after(puzzle: Puzzle, index: Size) -> Stage {
     []
   } else {
     tracker.candidates(puzzle.land, puzzle.entries[..index])
+  }
+
+  prove every start: Position {
+    if leads_to(puzzle.land, puzzle.entries[..index + 1], start) is some(now) {
+      fitting.has(Candidate { start, now })
+    }
   }
 
   ruled_out.retain(earlier => not fitting.any(candidate => candidate.start == earlier.start))
@@ -178,8 +192,8 @@ fn panel(puzzle: Puzzle, index: Size, stage: Stage) -> Html {
   y = panels_y + panel_height * (index / columns)
 
   size = puzzle.land.size
-  layers =
-    map_drawing.tiles(puzzle.land) + [veil(size, 0.55)] + arrows(stage, puzzle.entries[index], size)
+  marks = stage.marks(puzzle.entries[index], size)
+  layers = map_drawing.tiles(puzzle.land) + [veil(size, 0.55)] + arrows(marks, size)
   map = Frame { x, y: y + 22, width, font_size: 8 }.around(size, layers)
   count =
     page.heading(x + 26, y + 13, stage.fitting.size.with_noun("position fits", "positions fit"))
@@ -191,18 +205,29 @@ fn panel(puzzle: Puzzle, index: Size, stage: Stage) -> Html {
     """
 }
 
-fn arrows(stage: Stage, entry: Entry, size: MapSize) -> List<Html> {
+fn Stage.marks(self, entry: Entry, size: MapSize) -> List<(Mark, Position)> {
+  // Every position that still fits is marked as fitting, and no other.
+  claim every position: Position {
+    is_fitting = @fitting.any(candidate => candidate.now == position)
+    result.has((:flock, position)) == (is_fitting and position == @flock)
+      and result.has((:fits, position)) == (is_fitting and position != @flock)
+  }
+
   var marks = List<(Mark, Position)>()
-  for candidate in stage.ruled_out {
+  for candidate in @ruled_out {
     if entry.leg?.flown_from(candidate.now, size) is some(reached) {
       marks.push((:ruled_out, reached))
     }
   }
 
-  for candidate in stage.fitting {
-    marks.push((if candidate.now == stage.flock { :flock } else { :fits }, candidate.now))
+  for candidate in @fitting {
+    marks.push((if candidate.now == @flock { :flock } else { :fits }, candidate.now))
   }
 
+  marks
+}
+
+fn arrows(marks: [(Mark, Position)], size: MapSize) -> List<Html> {
   marks.map(((mark, position)) => {
     (x, y) = map_drawing.center(position.square, size)
     is_shared = marks.count(((_, other)) => other.square == position.square) > 1
