@@ -1,6 +1,7 @@
 // flock FOLDER [--number N] [--level easy|medium|hard]
 import cli
 import io
+import ./diary { Entry }
 import ./key_sheet
 import ./level { Level }
 import ./maker
@@ -21,7 +22,21 @@ Options is cli.Cli {
 // A number that's picked at random is short enough to copy from a printed sheet.
 const random_numbers = 100_000
 
+// Nothing goes to standard output but the diary, or help with the options.
+claim never uses Stdout except [print_diary, cli.read, cli.report]
+
 fn run(options: Options) {
+  // The diary that's printed is the puzzle's, and the files' names can't hold the answer either.
+  claim before print_diary(entries, sheet, key) {
+    any maker.make(made, at_level) returned made_puzzle {
+      entries == made_puzzle.entries
+        and sheet == "flock-{made}-{at_level.name}-puzzle.svg"
+        and key == "flock-{made}-{at_level.name}-key.svg"
+    }
+  }
+
+  claim never uses Log
+
   number = options.number else u32(Random.below(random_numbers))
   level = options.level
   puzzle = maker.make(number, level)
@@ -34,7 +49,12 @@ fn run(options: Options) {
   io.save("{folder}/{key_name}", key_sheet.draw(puzzle, number, level))
   io.save("{folder}/{sheet_name}", puzzle_sheet.draw(puzzle.land, puzzle.entries, number, level))
 
-  for index, line in wording.diary_lines(puzzle.entries) { Console.print("{index + 1}. {line}") }
+  print_diary(puzzle.entries, sheet_name, key_name)
+}
+
+// This may be run in front of a class. It's given no map, so it can't work out the answer.
+fn print_diary(entries: [Entry], sheet_name: Str, key_name: Str) {
+  for index, line in wording.diary_lines(entries) { Console.print("{index + 1}. {line}") }
   Console.print("Saved {sheet_name} and {key_name}.")
 }
 

@@ -1,5 +1,5 @@
 // These tests run the real main on a simulated machine.
-import server/scenarios { read_file, run_command }
+import server/scenarios { CommandResult, read_file, run_command, write_file }
 import ./pupil
 
 fn with_tool(scene: fn()) {
@@ -22,6 +22,41 @@ test "the sheet and the key are saved under their number and level" with scenari
     expect read_file("sheets/flock-7-medium-puzzle.svg") is some(svg)
       and svg.contains("Puzzle 7, medium")
       and not svg.contains("It set out from")
+  })
+}
+
+test "the command prints the sheet's diary and the files' names, and nothing else" with scenarios {
+  level = each("easy", "medium", "hard")
+  with_tool(() => {
+    outcome = run_command("sheets -n 1 -l {level}")
+    sheet = read_file("sheets/flock-1-{level}-puzzle.svg") else panic("there's no sheet")
+    var stdout = ""
+    for index, line in pupil.read_diary(sheet) { stdout.add("{index + 1}. {line}\n") }
+    stdout.add("Saved flock-1-{level}-puzzle.svg and flock-1-{level}-key.svg.\n")
+    expect outcome == CommandResult { exit_code: 0, stdout, stderr: "" }
+  })
+}
+
+test "making a puzzle again replaces its files with just what was drawn" with scenarios {
+  puzzle = maker.make(3, :easy)
+  with_tool(() => {
+    expect run_command("sheets -n 3 -l easy").exit_code == 0
+    write_file("sheets/flock-3-easy-puzzle.svg", "spoiled")
+    write_file("sheets/flock-3-easy-key.svg", "spoiled")
+    expect run_command("sheets -n 3 -l easy").exit_code == 0
+    expect read_file("sheets/flock-3-easy-puzzle.svg")
+      == puzzle_sheet.draw(puzzle.land, puzzle.entries, 3, :easy)
+    expect read_file("sheets/flock-3-easy-key.svg") == key_sheet.draw(puzzle, 3, :easy)
+  })
+}
+
+test "a file that can't be saved is reported, and nothing is called saved" with scenarios {
+  name = each("flock-3-easy-puzzle.svg", "flock-3-easy-key.svg")
+  with_tool(() => {
+    expect run_command("sheets/{name} -n 1 -l easy").exit_code == 0  // A folder takes its name.
+    outcome = run_command("sheets -n 3 -l easy")
+    expect (outcome.exit_code, outcome.stdout) == (1, "")
+    expect outcome.stderr.starts_with("flock: \"sheets/{name}\": ")
   })
 }
 
