@@ -1,3 +1,4 @@
+import ./diary { Description }
 import ./story
 import ./tracker
 import ./wording
@@ -51,6 +52,50 @@ test "a flight covers some ground, and never crosses its own track" (number: u32
 
   expect Set.of(track).size == track.size
   expect F64(track.size - 1) >= 1.5 * F64(level.legs)
+}
+
+test "a diary goes from landmark to landmark, in short and varied entries" (
+  number: u32,
+  level: Level,
+) {
+  set_time_limit(120s)  // An unlucky number needs many maps at the hard level.
+  puzzle = make(number, level)
+  names = story.place_names(puzzle.land, number)
+  expect names.has(puzzle.start.square) and names.has(puzzle.landing.square)
+  expect puzzle.entries[0].leg is none
+
+  var described = List<Description>()
+  for index, entry in puzzle.entries[1..] {
+    expect entry.leg is some(leg) and 1 <= leg.distance <= 3
+    expect not entry.sightings.is_empty()
+    for seen in entry.sightings {
+      if index % 2 == 0 {
+        expect seen is :ground(:bearing(_), _) | :compass(_)
+      } else {
+        expect seen is :ground(:side(_), _)
+      }
+
+      if seen is :ground(_, description) { described.push(description) }
+    }
+  }
+
+  expect Set.of(described).size == described.size
+}
+
+test "the levels are as README.md lists them" {
+  (level, listed) = each(
+    (Level.easy, [6, 4, 5, 8, 4]),
+    (Level.medium, [8, 6, 9, 14, 8]),
+    (Level.hard, [10, 8, 16, 24, 8]),
+  )
+  puzzle = make(1, level)
+  expect listed == [
+    puzzle.land.size,
+    puzzle.entries.size,
+    level.min_starts,
+    level.max_starts,
+    level.points().size,
+  ]
 }
 
 // All that a key has to share with a sheet that was printed earlier, however they're drawn.
