@@ -1,0 +1,11 @@
+import codec
+import sha256
+
+fn fingerprint(artwork: Html) -> Text { codec.hex(sha256.sha256(artwork.xml())[..8]) }
+
+// The other tests go by each symbol's id. Only a person can see that "oak_wood" shows oaks, and
+// that "plane" points up the page. So if you redraw one, look at a sheet, and then update these.
+test "the pictures are the ones that were checked by eye" {
+  expect fingerprint(terrain_symbols) == "077f4e7fe549891e"
+  expect fingerprint(ornaments) == "9b63f65dcb5507df"
+}

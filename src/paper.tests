@@ -1,0 +1,93 @@
+// Works out where everything in an SVG is printed, so that tests can ask what's beside what. It
+// knows only as much SVG as the sheets use, and panics at unbalanced tags or a missing symbol.
+
+// Where an element's origin is on the page, and how it's scaled and turned. y runs down the page.
+pub data Spot { x: F64 = 0.0, y: F64 = 0.0, scale: F64 = 1.0, degrees: F64 = 0.0 }
+
+pub data Item {
+  tag: Text,
+  attributes: Text,
+  words: Text,  // Those between its tag and the next.
+  spot: Spot,
+  inside: Size = 0,  // How many of the items after it are inside it.
+}
+
+// Every element that's printed, in order. A symbol's words come after each `use` of it.
+pub fn read(svg: Str) -> List<Item> {
+  var items = List<Item>(), open = List<Size>(), symbols = Map<Text, List<Item>>()
+  for piece in svg.split('<') {
+    (source, some(words)) = piece.cut('>') else continue
+    if source.strip_prefix("/") is some(tag) {
+      index = open.pop() else panic("a tag is closed that isn't open")
+      if items[index].tag != tag { panic("the tags don't match") }
+      items[index].inside = items.size - index - 1
+      if tag == "defs" { define(edit symbols, items.split_off(index)) }
+      continue
+    }
+
+    parent = if open.last() is some(index) { items[index].spot } else { Spot {} }
+    item = read_item(source, words, parent)
+    if not source.ends_with("/") { open.push(items.size) }
+    items.push(item)
+    if item.picture() is some(id) and not open.any(index => items[index].tag == "defs") {
+      for text in symbols.get(id) else panic("a symbol isn't defined") {
+        items.push(Item { ..text, spot: item.spot.shifted(text.spot.x, text.spot.y) })
+      }
+    }
+  }
+
+  if not open.is_empty() { panic("a tag is never closed") }
+  items
+}
+
+fn define(edit symbols: Map<Text, List<Item>>, definitions: [Item]) {
+  for index, item in definitions {
+    if item.get("id") is some(id) { symbols[id] = texts(definitions[index..][..item.inside + 1]) }
+  }
+}
+
+fn read_item(source: Str, words: Str, parent: Spot) -> Item {
+  var item = Item {
+    tag: source.cut(' ').0,
+    attributes: source.replace("'", `"`),
+    words: words.replace("&#39;", "'"),
+    spot: parent,
+  }
+
+  for step in (item.get("transform") else "").split(')') {
+    (name, some(arguments)) = step.trim().cut('(') else continue
+    numbers = arguments.words().map(word => number(word))
+    match name {
+      "translate" => item.spot = item.spot.shifted(numbers[0], numbers[1])
+      "scale" if numbers.size == 1 => item.spot.scale *= numbers[0]
+      "rotate" if numbers.size == 1 => item.spot.degrees += numbers[0]
+      else => panic("that transform isn't known")
+    }
+  }
+
+  item.spot = item.spot.shifted(number(item.get("x") else "0"), number(item.get("y") else "0"))
+  item
+}
+
+fn number(text: Str) -> F64 { text.to_float() else panic("that isn't a number") }
+
+// Moves along the element's own axes, which turn and scale with it.
+pub fn Spot.shifted(self, x: F64, y: F64) -> Spot {
+  (sin, cos) = (@degrees.to_radians().sin(), @degrees.to_radians().cos())
+  Spot { ..self, x: @x + @scale * (x * cos - y * sin), y: @y + @scale * (x * sin + y * cos) }
+}
+
+pub fn Spot.distance(self, other: Spot) -> F64 { (@x - other.x).hypot(@y - other.y) }
+
+pub fn Item.get(self, name: Str) -> Text? { (try @attributes.cut_text(" {name}=\"").1).cut('"').0 }
+
+// The id of the symbol that it shows, if it's a `use`.
+pub fn Item.picture(self) -> Text? {
+  if @tag == "use" { (try @get("href")).trim_prefix("#") } else { none }
+}
+
+pub fn texts(items: [Item]) -> List<Item> { items.filter(item => item.tag == "text") }
+
+pub fn nearest(items: [Item], spot: Spot) -> Item {
+  items.min_by(item => item.spot.distance(spot)) else panic("the sheet lacks something")
+}
