@@ -1,5 +1,6 @@
 // These tests run the real main on a simulated machine.
 import server/scenarios { CommandResult, read_file, run_command, write_file }
+import ./paper
 import ./pupil
 
 fn with_tool(scene: fn()) {
@@ -31,7 +32,7 @@ test "the command prints the sheet's diary and the files' names, and nothing els
     outcome = run_command("sheets -n 1 -l {level}")
     sheet = read_file("sheets/flock-1-{level}-puzzle.svg") else panic("there's no sheet")
     var stdout = ""
-    for index, line in pupil.read_diary(sheet) { stdout.add("{index + 1}. {line}\n") }
+    for index, line in pupil.read_diary(paper.read(sheet)) { stdout.add("{index + 1}. {line}\n") }
     stdout.add("Saved flock-1-{level}-puzzle.svg and flock-1-{level}-key.svg.\n")
     expect outcome == CommandResult { exit_code: 0, stdout, stderr: "" }
   })
@@ -73,35 +74,38 @@ test "a folder that can't be made is reported, and nothing is called saved" with
   })
 }
 
-fn expect_pupil_agrees_with_key(sheet: Str, key: Str) {
-  pictures = pupil.read_map(sheet)
+fn expect_pupil_agrees_with_key(sheet_svg: Str, key_svg: Str) {
+  (sheet, key) = (paper.read(sheet_svg), paper.read(key_svg))
+  map = pupil.read_map(sheet)
+  pictures = map.pictures()
   diary = pupil.read_diary(sheet)
-  expect pupil.read_map(key) == pictures
+  expect pupil.read_map(key).pictures() == pictures
 
   after_first = pupil.solve(pictures, diary[..1])
-  expect Set.of(after_first.map((start, _) => (start.x, start.y))).size > 1
+  expect Set.of(after_first.map((start, _) => start.square())).size > 1
 
   journeys = pupil.solve(pictures, diary)
   expect journeys.size == 1
   for start, end in journeys {
-    expect key.contains("landed in square {end.reference(pictures)}, at {end.place_name(sheet)}.")
-    expect key.contains("It set out from {start.reference(pictures)}, facing {start.facing()}.")
+    [name] = map.words_in(end.square()) else panic("the landing place doesn't have one name")
+    expect key.any(text => text.words.contains("landed in square {map.reference(end)}, at {name}."))
+    expect key_svg.contains("It set out from {map.reference(start)}, facing {start.facing()}.")
   }
 
-  panels = key.split_text(`<g class="panel">`).list()
-  expect panels.size == 1 + diary.size
+  panels = paper.groups(key, "panel")
+  expect panels.size == diary.size
   var before = after_first
-  for count in 1..=diary.size {
-    panel = panels[count]
-    fitting = pupil.solve(pictures, diary[..count])
-    flock = pupil.read_arrows(panel, "flock")
-    drawn = flock + pupil.read_arrows(panel, "fits")
+  for index, panel in panels {
+    small_map = pupil.read_map(panel)
+    fitting = pupil.solve(pictures, diary[..index + 1])
+    flock = small_map.arrows(key, "the real flock")
+    drawn = flock + small_map.arrows(key, "also fits so far")
     expect flock == [fitting[journeys.keys()[0]]]
     expect drawn.size == fitting.size and Set.of(drawn) == Set.of(fitting.values())
-    expect panel.contains(">{fitting.size} position")
+    expect panel.any(text => text.words.starts_with("{fitting.size} position"))
     for start, _ in before {
-      name = "{start.reference(pictures)}({start.facing()[..1].upper_ascii()})"
-      expect panel.contains(name) == not fitting.has(start)
+      name = "{map.reference(start)}({start.facing()[..1].upper_ascii()})"
+      expect panel.any(text => text.words.contains(name)) == not fitting.has(start)
     }
 
     before = fitting

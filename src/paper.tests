@@ -88,6 +88,18 @@ pub fn Item.picture(self) -> Text? {
 
 pub fn texts(items: [Item]) -> List<Item> { items.filter(item => item.tag == "text") }
 
+// The contents of each element that has this class.
+pub fn groups(items: [Item], class: Str) -> List<List<Item>> {
+  var found = List<List<Item>>()
+  for index, item in items {
+    if item.inside > 0 and item.get("class") == class {
+      found.push(items[index + 1..][..item.inside])
+    }
+  }
+
+  found
+}
+
 pub fn nearest(items: [Item], spot: Spot) -> Item {
   items.min_by(item => item.spot.distance(spot)) else panic("the sheet lacks something")
 }

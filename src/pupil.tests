@@ -1,72 +1,101 @@
 // A pupil who has only the printed sheets. It reads the SVG and the diary's English, and tries
-// every start. It uses nothing of the program's, and works in the page's own coordinates.
+// every start. It uses nothing of the program's, and goes by where things are on the page.
+import ./paper { Item, Spot }
 
-// The middle of a square, and a step of one square forward. y runs down the page.
+// A square, counted from the map's top left, and a step of one square forward.
 pub data Arrow { x: Int, y: Int, dx: Int, dy: Int }
 
-const square_width = 60
+// One map on a sheet: its top left corner, and all that's printed on it or along its edges.
+pub data Chart { corner: Spot, items: List<Item> }
+
+const picture_width = 60.0
 
 fn between(text: Str, before: Str, after: Str) -> Text {
   rest = text.cut_text(before).1 else panic("the sheet lacks something")
   rest.cut_text(after).0
 }
 
-fn number_between(text: Str, before: Str, after: Str) -> Int {
-  between(text, before, after).to_int() else panic("that isn't a number")
+fn is_terrain(item: Item) -> Bool { item.picture() is some(id) and id != "plane" }
+
+// The first map among these items.
+pub fn read_map(printed: [Item]) -> Chart {
+  items = paper.groups(printed, "map")[0]
+  Chart { corner: paper.nearest(items.filter(is_terrain), Spot {}).spot, items }
 }
 
-// Each square's picture, by the square's middle.
-pub fn read_map(svg: Str) -> Map<(Int, Int), Text> {
-  var pictures = Map<(Int, Int), Text>()
-  for line in between(svg, `<g class="map"`, "</g>").lines() {
-    if not line.starts_with("<use") or line.contains("#plane") { continue }
-    x = number_between(line, ` x="`, `"`) + square_width / 2
-    y = number_between(line, ` y="`, `"`) + square_width / 2
-    pictures[(x, y)] = between(line, "#", `"`)
+// Before it's rotated, a mark points up the page.
+pub fn Chart.arrow_at(self, spot: Spot) -> Arrow {
+  width = picture_width * @corner.scale
+  angle = spot.degrees.to_radians()
+  Arrow {
+    x: whole(((spot.x - @corner.x) / width).floor()),
+    y: whole(((spot.y - @corner.y) / width).floor()),
+    dx: whole(angle.sin().round()),
+    dy: -whole(angle.cos().round()),
   }
-
-  pictures
 }
 
-pub fn read_diary(svg: Str) -> List<Text> {
-  svg.lines().filter(line => line.contains(`class="entry"`)).map(line => between(line, ">", "<"))
+fn whole(number: F64) -> Int { number.to_int() else panic("that's nowhere on the page") }
+
+// Each square's picture.
+pub fn Chart.pictures(self) -> Map<(Int, Int), Text> {
+  Map.of_pairs(@items.filter(is_terrain).filter_map(tile => {
+    middle = tile.spot.shifted(picture_width / 2.0, picture_width / 2.0)
+    (@arrow_at(middle).square(), try tile.picture())
+  }))
 }
 
-// The arrows of one class in a panel of the key. Before it's rotated, an arrow points up the page.
-pub fn read_arrows(panel: Str, class: Str) -> List<Arrow> {
-  panel.lines().filter(line => line.starts_with("<path class=\"{class}\"")).map(line => {
-    place = between(line, "translate", "rotate")
-    var arrow = Arrow {
-      x: number_between(place, "(", " "),
-      y: number_between(place, " ", ")"),
-      dx: 0,
-      dy: -1,
-    }
+pub fn Chart.words_in(self, square: (Int, Int)) -> List<Text> {
+  paper.texts(@items)
+    .filter(text => @arrow_at(text.spot).square() == square)
+    .map(text => text.words)
+}
 
-    for _ in 0..number_between(line, "rotate(", ")") / 90 { arrow = arrow.turned_right() }
-    arrow
+// The letter below the arrow's column, and the number to the left of its row.
+pub fn Chart.reference(self, arrow: Arrow) -> Text {
+  size = @items.count(is_terrain).isqrt()
+  (@words_in((arrow.x, size)) + @words_in((-1, arrow.y))).join("")
+}
+
+// The outlines that have been seen to point up the page.
+const arrow_shapes: List<Text> = ["M0-22l19 42l-19-11l-19 11z", "M0-31l10 19h-20z"]
+
+// The arrows with the same colors as the one that the key's legend has beside `meaning`.
+pub fn Chart.arrows(self, key: [Item], meaning: Str) -> List<Arrow> {
+  label = key.first_where(item => item.words == meaning) else panic("the legend lacks a mark")
+  sample = paper.nearest(key.filter(item => item.tag == "path"), label.spot)
+  @items.filter(item => item.tag == "path" and colors(item) == colors(sample)).map(item => {
+    if not arrow_shapes.any(shape => item.get("d") == shape) { panic("that isn't a known arrow") }
+    @arrow_at(item.spot)
   })
 }
 
+fn colors(item: Item) -> (Text?, Text?) { (item.get("fill"), item.get("stroke")) }
+
+// The number that's printed closest to the item.
+pub fn number_beside(printed: [Item], item: Item) -> Int? {
+  paper.nearest(printed.filter(other => other.words.to_int() is not none), item.spot).words.to_int()
+}
+
+pub fn read_diary(sheet: [Item]) -> List<Text> {
+  entries = sheet.filter(item => item.get("class") == "entry").sorted_by(entry => entry.spot.y)
+  for index, entry in entries {
+    if number_beside(sheet, entry) != index + 1 { panic("the diary is misnumbered") }
+  }
+
+  entries.map(entry => entry.words)
+}
+
+pub fn Arrow.square(self) -> (Int, Int) { (@x, @y) }
 fn Arrow.turned_right(self) -> Arrow { Arrow { ..self, dx: -@dy, dy: @dx } }
 fn Arrow.turned_left(self) -> Arrow { Arrow { ..self, dx: @dy, dy: -@dx } }
 
 fn Arrow.forward(self, squares: Int) -> Arrow {
-  Arrow { ..self, x: @x + @dx * squares * square_width, y: @y + @dy * squares * square_width }
+  Arrow { ..self, x: @x + @dx * squares, y: @y + @dy * squares }
 }
 
 pub fn Arrow.facing(self) -> Text {
   if @dy < 0 { "north" } else if @dy > 0 { "south" } else if @dx > 0 { "east" } else { "west" }
-}
-
-pub fn Arrow.reference(self, pictures: Map<(Int, Int), Text>) -> Text {
-  column = @x / square_width
-  "{"ABCDEFGHIJ"[column..column + 1]}{pictures.size.isqrt() - @y / square_width}"
-}
-
-// The name that's printed at the foot of the arrow's square.
-pub fn Arrow.place_name(self, svg: Str) -> Text {
-  between(between(svg, "<text x='{@x}' y='{@y + 26}'", "\n"), ">", "<")
 }
 
 fn looked_at(plane: Arrow, words: Str) -> Arrow {
@@ -93,7 +122,7 @@ fn looks_like(picture: Str, words: Str) -> Bool {
 }
 
 // Returns none if the sentence isn't true of this plane.
-fn follow_sentence(pictures: Map<(Int, Int), Text>, plane: Arrow, sentence: Str) -> Arrow? {
+pub fn follow_sentence(pictures: Map<(Int, Int), Text>, plane: Arrow, sentence: Str) -> Arrow? {
   if sentence == "We took off" { return plane }
   if sentence.starts_with("My compass") {
     return if sentence.ends_with(plane.facing()) { plane } else { none }
