@@ -1,7 +1,7 @@
 // These tests run the real main on a simulated machine.
 import server/scenarios { CommandResult, read_file, run_command, write_file }
-import ./paper
-import ./pupil
+import ./paper { Item }
+import ./pupil { Arrow, Chart }
 
 fn with_tool(scene: fn()) {
   scenarios.run(main, autostart: false, files: [("notes", "")], scene)
@@ -86,27 +86,84 @@ fn expect_pupil_agrees_with_key(sheet_svg: Str, key_svg: Str) {
 
   journeys = pupil.solve(pictures, diary)
   expect journeys.size == 1
-  for start, end in journeys {
-    [name] = map.words_in(end.square()) else panic("the landing place doesn't have one name")
-    expect key.any(text => text.words.contains("landed in square {map.reference(end)}, at {name}."))
-    expect key_svg.contains("It set out from {map.reference(start)}, facing {start.facing()}.")
+  start = journeys.keys()[0]
+  end = journeys[start]
+  [name] = map.words_in(end.square()) else panic("the landing place doesn't have one name")
+  expect key.any(text => text.words.contains("landed in square {map.reference(end)}, at {name}."))
+  expect key_svg.contains("It set out from {map.reference(start)}, facing {start.facing()}.")
+  expect pupil.read_map(key).words_in(end.square()) == [name]
+
+  stops = List.filled_by(diary.size, index => pupil.solve(pictures, diary[..index + 1])[start])
+  expect_diary_names_no_place(map, diary)
+  expect_route(pupil.read_map(key), stops)
+  expect_worked_diary(key, map, diary, stops)
+  expect_panels(key, map, diary, stops)
+
+  // A4
+  for item in sheet + key {
+    expect 0.0 <= item.spot.x < 794.0 and 0.0 <= item.spot.y < 1123.0
+  }
+}
+
+fn expect_diary_names_no_place(map: Chart, diary: [Text]) {
+  words = diary.join(" ")
+  expect not words.bytes.any(byte => byte.is_digit())
+  for label in paper.texts(map.items) {
+    if label.words.size > 1 { expect not words.contains(label.words) }
+  }
+}
+
+// The line joins the stops. Each has its entry's number, except that the last has the plane.
+fn expect_route(map: Chart, stops: [Arrow]) {
+  expect map.route() == stops.map(stop => stop.square())
+  for index, stop in stops[..stops.size - 1] {
+    expect map.words_in(stop.square()).has("{index + 1}")
   }
 
+  planes = map.items.filter(item => item.picture() == "plane")
+  expect planes.map(plane => map.arrow_at(plane.spot)) == stops.last_items(1)
+}
+
+fn expect_worked_diary(key: [Item], map: Chart, diary: [Text], stops: [Arrow]) {
+  headings = key.filter(item => item.words.contains(", facing ") and not item.words.ends_with("."))
+  expect headings.size == diary.size
+  for index, heading in headings.sorted_by(item => item.spot.y) {
+    expect pupil.number_beside(key, heading) == index + 1
+    expect heading.words == "{map.reference(stops[index])}, facing {stops[index].facing()}"
+    expect pupil.small_print_below(key, heading) == diary[index]
+  }
+}
+
+fn expect_panels(key: [Item], map: Chart, diary: [Text], stops: [Arrow]) {
+  pictures = map.pictures()
   panels = paper.groups(key, "panel")
   expect panels.size == diary.size
-  var before = after_first
+  var before = Map<Arrow, Arrow>()
   for index, panel in panels {
     small_map = pupil.read_map(panel)
+    expect small_map.pictures() == pictures
+    expect small_map.reference(stops[index]) == map.reference(stops[index])
+
     fitting = pupil.solve(pictures, diary[..index + 1])
     flock = small_map.arrows(key, "the real flock")
     drawn = flock + small_map.arrows(key, "also fits so far")
-    expect flock == [fitting[journeys.keys()[0]]]
+    expect flock == [stops[index]]
     expect drawn.size == fitting.size and Set.of(drawn) == Set.of(fitting.values())
-    expect panel.any(text => text.words.starts_with("{fitting.size} position"))
-    for start, _ in before {
-      name = "{map.reference(start)}({start.facing()[..1].upper_ascii()})"
-      expect panel.any(text => text.words.contains(name)) == not fitting.has(start)
-    }
+    expect panel.first_where(text => text.words.starts_with("{fitting.size} position"))
+        is some(count)
+      and pupil.number_beside(panel, count) == index + 1
+
+    before.retain((start, _) => not fitting.has(start))
+    named = panel.flat_map(text => text.words.words().map(word => "{word.trim_suffix(",")}"))
+    expect named.filter(word => word.ends_with(")")).sorted()
+      == before
+        .map((start, _) => "{map.reference(start)}({start.facing()[..1].upper_ascii()})")
+        .sorted()
+
+    // A journey that's ruled out is shown where its leg ended, unless that's off the map.
+    leg = diary[index].cut('.').0
+    expect Set.of(small_map.arrows(key, "ruled out by what the pilot saw"))
+      == Set.of(before.filter_map((_, now) => pupil.follow_sentence(pictures, now, leg)))
 
     before = fitting
   }

@@ -57,6 +57,15 @@ pub fn Chart.reference(self, arrow: Arrow) -> Text {
   (@words_in((arrow.x, size)) + @words_in((-1, arrow.y))).join("")
 }
 
+// The squares that the line on the key's large map joins.
+pub fn Chart.route(self) -> List<(Int, Int)> {
+  line = @items.first_where(item => item.get("class") == "route") else panic("there's no route")
+  (line.get("points") else "").words().filter_map(point => {
+    (x, y) = point.cut(',')
+    @arrow_at(line.spot.shifted(try x.to_float(), try y?.to_float())).square()
+  })
+}
+
 // The outlines that have been seen to point up the page.
 const arrow_shapes: List<Text> = ["M0-22l19 42l-19-11l-19 11z", "M0-31l10 19h-20z"]
 
@@ -75,6 +84,15 @@ fn colors(item: Item) -> (Text?, Text?) { (item.get("fill"), item.get("stroke"))
 // The number that's printed closest to the item.
 pub fn number_beside(printed: [Item], item: Item) -> Int? {
   paper.nearest(printed.filter(other => other.words.to_int() is not none), item.spot).words.to_int()
+}
+
+// Reads down the page from a heading, as far as the next one.
+pub fn small_print_below(printed: [Item], heading: Item) -> Text {
+  below = paper.texts(printed)
+    .filter(text => text.spot.x == heading.spot.x and text.spot.y > heading.spot.y)
+    .sorted_by(text => text.spot.y)
+  end = below.find_where(text => text.get("class") != "small") else below.size
+  below[..end].map(text => text.words).join(" ")
 }
 
 pub fn read_diary(sheet: [Item]) -> List<Text> {
