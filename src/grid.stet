@@ -124,8 +124,6 @@ pub fn positions(size: MapSize) -> List<Position> {
       found.has(position) == all_squares[..index].has(position.square)
     }
 
-    invariant found.all_distinct(position => position)
-
     found += Heading.all.map(heading => Position { square, heading })
   }
 

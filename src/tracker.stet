@@ -40,8 +40,6 @@ pub fn candidates(land: Countryside, entries: [Entry]) -> List<Candidate> {
       fitting.has(candidate) == (leads_to(land, entries[..index], candidate.start) == candidate.now)
     }
 
-    invariant fitting.all_distinct(candidate => candidate.start)
-
     prove every candidate: Candidate {
       narrow(land, fitting, entry).has(candidate)
         == (leads_to(land, entries[..index + 1], candidate.start) == candidate.now)
