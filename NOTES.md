@@ -13,6 +13,11 @@
 4. After each entry, the key shows every position that still fits, and no other.
 5. A pupil who follows the printed words across the printed map lands where the key says.
 6. The pupil's sheet doesn't name or mark the start or the landing place.
+7. The sheet's compass rose, little plane, legend and rules agree with the diary and the map.
+8. The key's route and worked diary give the flock's real position at each entry.
+9. The command prints the diary but never the answer, so it can be run in front of a class.
+10. A number and a level always make the same map, place names and diary, even after an update, so
+    that a lost key can be reprinted.
 
 ## Other rules
 - In each entry the plane turns or keeps straight on, then flies one to three squares along a row or
@@ -27,4 +32,3 @@
   one and a half squares a leg.
 - After the take-off, entries use the compass and the pilot's sides by turns, and no description is
   used twice. Only the last entry leaves a single candidate.
-- The command prints the diary but never the answer, so it can be run in front of a class.

@@ -29,22 +29,41 @@ out `--number` for one at random. The exit code is 1 if a file can't be saved, a
 
 ## How far you can trust it
 **Proved,** for every map and diary:
-- The search keeps every start that fits the entries so far, and no other. So does the list that
-  each of the key's small maps is drawn from.
 - Whichever way the plane points, its left is a quarter turn anticlockwise, and its right is a
   quarter turn clockwise.
-- Making an entry vaguer never rules out a position that fitted it.
+- A position fits an entry just when the rules in src/meaning.stet say so. A leg ends on the side of
+  the pilot that she turned to, at the distance given, facing away from where it began. A sighting is
+  made from there, of the square below or the very next one on that side or bearing. Nothing past the
+  map's edge fits. "A wood" is either wood and nothing else, and so on.
+- The search keeps every start that fits the entries so far, once each, and no other.
+- The key's lists for each entry have the flock's real position, just the starts that still fit, and
+  just those that the entry ruled out (none are listed for the first). The marks that are made from
+  them show those positions as fitting, and no others. Drawing them is only tested.
+- Making an entry vaguer changes it, and never rules out a position that fitted it. A vaguer
+  description fits more kinds of square. A rewritten first entry is still true of the real start.
+- Apart from help with the options, one function does all the printing to standard output. It's given
+  only the diary and the two files' names, which hold just the number and the level. Making and
+  saving a puzzle writes nothing to standard error. The words that are printed are only tested.
 
-**Checked for each puzzle as it's made,** by a check that's proved to let no exception through:
+**Checked for each puzzle as it's made,** by a check that's proved to let no exception through, and
+to refuse no fair diary. If it failed, the program would stop without saving.
 - Exactly one starting square and heading fit the whole diary, and they lead to the landing place.
 - Some square other than the real start also fits the first entry.
 
 **Only tested:**
-- What it means to fit one entry, which the proofs take as given, and all the wording and drawing.
-  A separate solver (src/pupil.tests) reads just the puzzle's SVG, English and all, and has to agree
-  with the key's answer and with its candidates after every entry.
-- A first entry that gives the position away is rewritten.
-- Nothing on the pupil's sheet but the diary's lines depends on the flight.
-- Every entry rules something out, and every diary practices left, right and the compass.
+- All the wording and drawing. A separate solver (src/pupil.tests) reads just the puzzle's SVG,
+  English and all, by where things are on the page. It has to agree with the key's answer, route and
+  worked diary, and with its candidates after every entry.
+- What the sheet teaches: the compass rose, the little plane's left and right, the legend and the
+  rules.
+- The same number and level make the same puzzle after an update. Three whole puzzles, and the
+  diaries of 350, are compared with the first version's.
+- A first entry that gives the position away is rewritten, and not just dropped.
+- Nothing on the pupil's sheet but the diary's lines depends on the flight, and they name no place.
+- Every entry rules something out, every diary practices left, right and the compass, and the levels
+  are as listed above.
 - A puzzle is found at all. The program tries new maps until one works, which for a hard puzzle
   usually takes under a second.
+
+**Only checked by eye:** that each picture looks like its name, that the plane and the arrows point
+forward, and that the sheets are easy to read. A test fails if a picture or an arrow is redrawn.
