@@ -1,4 +1,5 @@
 import ./fixtures { at, valley, valley_diary }
+import ./paper
 
 test "the last stage has the flock alone, and names the start that was ruled out" {
   stage = stage_after(Puzzle(valley(), valley_diary()), 2)
@@ -14,4 +15,13 @@ test "the key gives the answer, the route and a panel for each entry" {
   expect svg.contains(`class="route" points="90,30 30,30 30,90"`)
   expect (svg.count(">2 positions fit<"), svg.count(">1 position fits<")) == (2, 1)
   expect svg.contains(`class="ruled_out" transform="translate(150 90) rotate(0)"`)  // C2
+}
+
+test "printed in gray, the last panel's landing doesn't look like the journey that it rules out" {
+  key = paper.read(draw(Puzzle(valley(), valley_diary()), 1, :easy))
+  drawn = paper.groups(key, "panel")[2].filter(item => item.tag == "path")
+  [ruled_out, landing] = drawn else panic("there aren't two arrows")
+  expect ["fill", "stroke"].any(part => {
+    landing.gray_of(part) is some(a) and ruled_out.gray_of(part) is some(b) and (a - b).abs() >= 0.4
+  })
 }

@@ -103,3 +103,22 @@ pub fn groups(items: [Item], class: Str) -> List<List<Item>> {
 pub fn nearest(items: [Item], spot: Spot) -> Item {
   items.min_by(item => item.spot.distance(spot)) else panic("the sheet lacks something")
 }
+
+// How light a color such as "#c8402f" or "#666" is when it's printed in gray, from 0 to 1.
+pub fn gray(color: Str) -> F64 {
+  digits = color.strip_prefix("#") else panic("that color isn't known")
+  width = digits.size / 3
+  var lightness = 0.0
+  for index, weight in [0.299, 0.587, 0.114] {
+    value = digits[index * width..][..width].parse_digits(16) else panic("that color isn't known")
+    lightness += weight * F64(value) / (if width == 1 { 15.0 } else { 255.0 })
+  }
+
+  lightness
+}
+
+// The gray of its own "fill" or "stroke", if it has one.
+pub fn Item.gray_of(self, part: Str) -> F64? {
+  color = try @get(part)
+  if color == "none" { none } else { gray(color) }
+}
