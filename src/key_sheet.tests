@@ -22,6 +22,24 @@ test "printed in gray, the last panel's landing doesn't look like the journey th
   drawn = paper.groups(key, "panel")[2].filter(item => item.tag == "path")
   [ruled_out, landing] = drawn else panic("there aren't two arrows")
   expect ["fill", "stroke"].any(part => {
-    landing.gray_of(part) is some(a) and ruled_out.gray_of(part) is some(b) and (a - b).abs() >= 0.4
+    landing.gray_of(part) is some(a)
+      and ruled_out.gray_of(part) is some(b)
+      and (a - b).abs() >= paper.clear_contrast
   })
+}
+
+test "any two kinds of mark can be told apart in gray" {
+  (one, other, is_shared) = (each(Mark.all), each(Mark.all), each(false, true))
+  (a, b) = (printed_grays(one, is_shared), printed_grays(other, is_shared))
+  if one != other {
+    expect max((a.0 - b.0).abs(), (a.1 - b.1).abs()) >= paper.clear_contrast
+  }
+}
+
+// Those of its fill and its outline.
+fn printed_grays(mark: Mark, is_shared: Bool) -> (F64, F64) {
+  printed = paper.read(arrow(mark, 0, 0, 0, is_shared).xml())[0]
+  (some(fill), some(outline)) =
+    (printed.gray_of("fill"), printed.gray_of("stroke")) else panic("a mark lacks a color")
+  (fill, outline)
 }

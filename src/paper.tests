@@ -104,8 +104,11 @@ pub fn nearest(items: [Item], spot: Spot) -> Item {
   items.min_by(item => item.spot.distance(spot)) else panic("the sheet lacks something")
 }
 
+// Grays that are this far apart are easy to tell from each other, even in small print.
+pub const clear_contrast = 0.4
+
 // How light a color such as "#c8402f" or "#666" is when it's printed in gray, from 0 to 1.
-pub fn gray(color: Str) -> F64 {
+fn gray(color: Str) -> F64 {
   digits = color.strip_prefix("#") else panic("that color isn't known")
   width = digits.size / 3
   var lightness = 0.0
