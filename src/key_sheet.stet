@@ -149,11 +149,11 @@ fn small_print(x: Int, y: Int, words: Str, width: Int) -> List<Html> {
   drawn
 }
 
-// The marks differ in shape or outline as well as color, for a key that's printed in gray.
+// Any two marks differ in the darkness of their fill or outline, for a key that's printed in gray.
 table Mark  | fill: Literal | outline: Literal | meaning: Str {
-  flock     | "#f4c542"     | "#c8402f"        | "the real flock"
+  flock     | "#f4c542"     | "#3d0c06"        | "the real flock"
   fits      | "#1d3f72"     | "#1d3f72"        | "also fits so far"
-  ruled_out | "#fff"        | "#666"           | "ruled out by what the pilot saw"
+  ruled_out | "#fff"        | "#858585"        | "ruled out by what the pilot saw"
 }
 
 // In a shared square, an arrow shrinks toward the side that it faces, so that four don't overlap.
