@@ -1,4 +1,6 @@
 import ./fixtures { at, valley, valley_diary }
+import ./ink
+import ./maker
 import ./paper
 
 test "the last stage has the flock alone, and names the start that was ruled out" {
@@ -42,4 +44,10 @@ fn printed_grays(mark: Mark, is_shared: Bool) -> (F64, F64) {
   (some(fill), some(outline)) =
     (printed.gray_of("fill"), printed.gray_of("stroke")) else panic("a mark lacks a color")
   (fill, outline)
+}
+
+test "the landing place's name can be read when the flock comes in from the south" {
+  key = paper.read(draw(maker.make(3, :easy), 3, :easy))
+  expect key.any(item => item.words == "Trout Lake")
+  expect not ink.faint_words(key).has("Trout Lake")
 }

@@ -81,6 +81,18 @@ pub fn Spot.distance(self, other: Spot) -> F64 { (@x - other.x).hypot(@y - other
 
 pub fn Item.get(self, name: Str) -> Text? { (try @attributes.cut_text(" {name}=\"").1).cut('"').0 }
 
+pub fn Item.number(self, name: Str) -> F64 {
+  number(@get(name) else panic("it lacks an attribute"))
+}
+
+// The corners of a polyline.
+pub fn Item.points(self) -> List<Spot> {
+  (@get("points") else panic("it has no points")).words().map(point => {
+    (x, some(y)) = point.cut(',') else panic("that isn't a point")
+    @spot.shifted(number(x), number(y))
+  })
+}
+
 // The id of the symbol that it shows, if it's a `use`.
 pub fn Item.picture(self) -> Text? {
   if @tag == "use" { (try @get("href")).trim_prefix("#") } else { none }

@@ -60,10 +60,7 @@ pub fn Chart.reference(self, arrow: Arrow) -> Text {
 // The squares that the line on the key's large map joins.
 pub fn Chart.route(self) -> List<(Int, Int)> {
   line = @items.first_where(item => item.get("class") == "route") else panic("there's no route")
-  (line.get("points") else "").words().filter_map(point => {
-    (x, y) = point.cut(',')
-    @arrow_at(line.spot.shifted(try x.to_float(), try y?.to_float())).square()
-  })
+  line.points().map(point => @arrow_at(point).square())
 }
 
 // The outlines that have been seen to point up the page.
