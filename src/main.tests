@@ -1,5 +1,6 @@
 // These tests run the real main on a simulated machine.
 import server/scenarios { CommandResult, read_file, run_command, write_file }
+import ./ink
 import ./paper { Item }
 import ./pupil { Arrow, Chart }
 
@@ -186,4 +187,13 @@ test "a pupil can solve the files that the command saves" with scenarios {
     key = read_file("sheets/flock-4294967295-{level}-key.svg") else panic("there's no key")
     expect_pupil_agrees_with_key(sheet, key)
   })
+}
+
+test "no words are lost in what's painted under or over them" (number: u32, level: Level) {
+  set_time_limit(120s)  // An unlucky number needs many maps at the hard level.
+  puzzle = maker.make(number, level)
+  sheet = paper.read(puzzle_sheet.draw(puzzle.land, puzzle.entries, number, level))
+  key = paper.read(key_sheet.draw(puzzle, number, level))
+  expect ink.faint_words(sheet) == []
+  expect ink.faint_words(key) == []
 }
