@@ -2,7 +2,7 @@
 import markup
 import unicode/wrapping
 import ./diary { Entry }
-import ./grid { MapSize, Position }
+import ./grid { MapSize, Position, Square }
 import ./level { Level }
 import ./map_drawing { Frame, cell }
 import ./page { margin }
@@ -67,7 +67,7 @@ pub fn draw(puzzle: Puzzle, number: u32, level: Level) -> Text {
   if names.get(puzzle.landing.square) is some(name) { answer.add(", at {name}") }
   answer.add(". It set out from {position_words(puzzle.start)}.")
 
-  layers = map_drawing.tiles(land) + route(stages, land.size) + map_drawing.labels(names, land.size)
+  layers = map_drawing.tiles(land) + route(stages, land.size) + name_plates(names, land.size)
   var body: List<Html> = [
     page.heading(margin, 114, answer),
     journey_frame.around(land.size, layers),
@@ -111,6 +111,20 @@ fn route(stages: [Stage], size: MapSize) -> List<Html> {
   }
 
   drawn
+}
+
+// The place names, each on a pale strip, so that it can be read where the route passes under it.
+fn name_plates(names: Map<Square, Text>, size: MapSize) -> List<Html> {
+  var strips = List<Html>()
+  for square, _ in names {
+    (x, y) = map_drawing.center(square, size)
+    strips.push("""
+      <rect x="{x - 29}" y="{y + 19}" width="58" height="10" fill="#fff" opacity="0.7"/>
+
+      """)
+  }
+
+  strips + map_drawing.labels(names, size)
 }
 
 // Fades the map, so that what's drawn over it stands out.
