@@ -1,5 +1,6 @@
 import codec
 import sha256
+import ./paper
 
 fn fingerprint(artwork: Html) -> Text { codec.hex(sha256.sha256(artwork.xml())[..8]) }
 
@@ -8,4 +9,11 @@ fn fingerprint(artwork: Html) -> Text { codec.hex(sha256.sha256(artwork.xml())[.
 test "the pictures are the ones that were checked by eye" {
   expect fingerprint(terrain_symbols) == "077f4e7fe549891e"
   expect fingerprint(ornaments) == "9b63f65dcb5507df"
+}
+
+test "a sheet asks the browser for a whole A4 page, so that it isn't split over two" {
+  sheet = paper.read(svg("A title", 1, :easy, []))
+  expect sheet[0].get("width") == "210mm" and sheet[0].get("height") == "297mm"
+  expect sheet.filter(item => item.tag == "style").map(item => item.words)
+    == [`@page { size: A4; margin: 0 }`]
 }
