@@ -9,12 +9,16 @@ pub const margin = 44
 const terrain_symbols: Html = embed "terrain.svg"
 const ornaments: Html = embed "ornaments.svg"
 
+// Without this, a browser whose paper is shorter than A4 prints the foot on a second page.
+const page_style: Html = "<style>@page \{ size: A4; margin: 0 \}</style>"
+
 // The number and level are printed on every sheet, to pair a puzzle with its key.
 pub fn svg(title: Str, number: u32, level: Level, body: [Html]) -> Text {
   document: Html = """
     <svg xmlns="http://www.w3.org/2000/svg" width="210mm" height="297mm" viewBox="0 0 {width} {height}"
       font-family="Arial, 'Liberation Sans', Helvetica, sans-serif" fill="#33302a">
     <title>{title}</title>
+    {page_style}
     {terrain_symbols}{ornaments}<rect width="{width}" height="{height}" fill="#fff"/>
     <text x="{margin}" y="68" font-family="Georgia, 'Liberation Serif', serif" font-size="32" font-weight="bold">{title}</text>
     <text x="{margin}" y="89" font-size="13" fill="#6b6555">Puzzle {number}, {level.name}</text>
