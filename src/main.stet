@@ -25,16 +25,19 @@ const random_numbers = 100_000
 // Nothing goes to standard output but the diary, or help with the options.
 claim never uses Stdout except [print_diary, cli.read, cli.report]
 
-fn run(options: Options) {
-  // The diary that's printed is the puzzle's, and the files' names can't hold the answer either.
-  claim before print_diary(entries, sheet, key) {
-    any maker.make(made, at_level) returned made_puzzle {
-      entries == made_puzzle.entries
-        and sheet == "flock-{made}-{at_level.name}-puzzle.svg"
-        and key == "flock-{made}-{at_level.name}-key.svg"
-    }
+// The diary that's printed is the puzzle's, and the files' names can't hold the answer either.
+claim before print_diary(entries, sheet, key) {
+  any maker.make(made, at_level) returned made_puzzle {
+    entries == made_puzzle.entries
+      and sheet == "flock-{made}-{at_level.name}-puzzle.svg"
+      and key == "flock-{made}-{at_level.name}-key.svg"
   }
+}
 
+// Nor can the answer reach the class by standard error, which is only for a run that fails.
+claim never uses Log except [cli.read, cli.report, io.report]
+
+fn run(options: Options) {
   claim never uses Log
 
   number = options.number else u32(Random.below(random_numbers))
@@ -59,6 +62,8 @@ fn print_diary(entries: [Entry], sheet_name: Str, key_name: Str) {
 }
 
 fn main() -> u8 {
+  claim if result == 0 { io.report never called }
+
   options = cli.read<Options>("flock") catch e { return cli.report(e) }
   run(options) catch e { return io.report(1, "flock: {e}") }
   0
