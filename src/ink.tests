@@ -74,3 +74,17 @@ pub fn faint_words(sheet: [Item]) -> List<Text> {
 
   faint
 }
+
+// The kinds of the key's arrows whose outlines don't stand out.
+pub fn faint_arrows(key: [Item]) -> List<Text> {
+  ink = Ink(key)
+  var faint = List<Text>()
+  for order, item in key {
+    if item.tag != "path" { continue }
+    (some(kind), some(outline)) =
+      (item.get("class"), item.gray_of("stroke")) else panic("that isn't an arrow")
+    if ink.contrast(order, item.spot, outline) < paper.clear_contrast { faint.push(kind) }
+  }
+
+  faint
+}

@@ -143,6 +143,7 @@ fn expect_panels(key: [Item], map: Chart, diary: [Text], stops: [Arrow]) {
   for index, panel in panels {
     small_map = pupil.read_map(panel)
     expect small_map.pictures() == pictures
+    expect not small_map.has_hidden_arrow()
     expect small_map.reference(stops[index]) == map.reference(stops[index])
 
     fitting = pupil.solve(pictures, diary[..index + 1])
@@ -189,11 +190,12 @@ test "a pupil can solve the files that the command saves" with scenarios {
   })
 }
 
-test "no words are lost in what's painted under or over them" (number: u32, level: Level) {
+test "no word or arrow is lost in what's painted under or over it" (number: u32, level: Level) {
   set_time_limit(120s)  // An unlucky number needs many maps at the hard level.
   puzzle = maker.make(number, level)
   sheet = paper.read(puzzle_sheet.draw(puzzle.land, puzzle.entries, number, level))
   key = paper.read(key_sheet.draw(puzzle, number, level))
   expect ink.faint_words(sheet) == []
   expect ink.faint_words(key) == []
+  expect ink.faint_arrows(key) == []
 }

@@ -64,14 +64,27 @@ pub fn Chart.route(self) -> List<(Int, Int)> {
 }
 
 // The outlines that have been seen to point up the page.
-const arrow_shapes: List<Text> = ["M0-22l19 42l-19-11l-19 11z", "M0-31l10 19h-20z"]
+const large_arrow = "M0-22l19 42l-19-11l-19 11z"
+const small_arrow = "M0-31l10 19h-20z"
+
+// A large arrow fills its square, and a small one takes only the side that it faces.
+pub fn Chart.has_hidden_arrow(self) -> Bool {
+  drawn = @items.filter(item => item.tag == "path")
+  arrows = drawn.map(item => @arrow_at(item.spot))
+  drawn.any(item => {
+    arrow = @arrow_at(item.spot)
+    is_large = item.get("d") == large_arrow
+    arrows.count(other => other == arrow or (is_large and other.square() == arrow.square())) > 1
+  })
+}
 
 // The arrows with the same colors as the one that the key's legend has beside `meaning`.
 pub fn Chart.arrows(self, key: [Item], meaning: Str) -> List<Arrow> {
   label = key.first_where(item => item.words == meaning) else panic("the legend lacks a mark")
   sample = paper.nearest(key.filter(item => item.tag == "path"), label.spot)
   @items.filter(item => item.tag == "path" and colors(item) == colors(sample)).map(item => {
-    if not arrow_shapes.any(shape => item.get("d") == shape) { panic("that isn't a known arrow") }
+    shape = item.get("d")
+    if shape != large_arrow and shape != small_arrow { panic("that isn't a known arrow") }
     @arrow_at(item.spot)
   })
 }
