@@ -27,6 +27,17 @@ test "the sheet and the key are saved under their number and level" with scenari
   })
 }
 
+test "both sheets show the number and level that make them again" with scenarios {
+  (number, level) = each((0, "hard"), (70001, "medium"), (4294967295, "easy"))
+  with_tool(() => {
+    expect run_command("sheets -n {number} -l {level}").exit_code == 0
+    for name in ["puzzle", "key"] {
+      svg = read_file("sheets/flock-{number}-{level}-{name}.svg") else panic("a file is missing")
+      expect paper.read(svg).any(item => item.words == "Puzzle {number}, {level}")
+    }
+  })
+}
+
 test "the command prints the sheet's diary and the files' names, and nothing else" with scenarios {
   level = each("easy", "medium", "hard")
   with_tool(() => {

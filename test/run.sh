@@ -20,6 +20,10 @@ number=$(sed -n 's/.*>Puzzle \([0-9]*\), medium<.*/\1/p' term/random/*-puzzle.sv
 diff diary diary_again
 diff -r term/random remade
 
+# Puzzles that are picked at random differ. Two of twenty may match by chance, but not several.
+for _ in $(seq 20); do "$PROGRAM" class --level easy > diary; done
+test "$(ls class/*-puzzle.svg | wc -l)" -ge 17
+
 # A file can't be used as the folder.
 code=0
 "$PROGRAM" diary 2> error || code=$?
