@@ -63,6 +63,20 @@ test "making a puzzle again replaces its files with just what was drawn" with sc
   })
 }
 
+test "a kill, a power cut or a failing disk never spoils a puzzle that's made again"
+    with scenarios {
+  set_time_limit(120s)
+  with_tool(() => {
+    expect run_command("sheets -n 3 -l easy").exit_code == 0
+    scenarios.check_all_or_nothing("sheets -n 3 -l easy")
+  })
+}
+
+test "two runs can save in one new folder at the same time" with scenarios {
+  other = each(3, 4)
+  with_tool(() => scenarios.check_concurrent("sheets -n 3 -l easy", "sheets -n {other} -l easy"))
+}
+
 test "a file that can't be saved is reported, and nothing is called saved" with scenarios {
   name = each("flock-3-easy-puzzle.svg", "flock-3-easy-key.svg")
   with_tool(() => {
