@@ -63,9 +63,9 @@ pub fn draw(puzzle: Puzzle, number: u32, level: Level) -> Text {
   land = puzzle.land
   names = story.place_names(land, number)
   stages = List.filled_by(puzzle.entries.size, index => stage_after(puzzle, index))
-  var answer = "The flock landed in square {puzzle.landing.square.reference()}"
-  if names.get(puzzle.landing.square) is some(name) { answer.add(", at {name}") }
-  answer.add(". It set out from {position_words(puzzle.start)}.")
+  place = names.get(puzzle.landing.square) else panic("the flock lands at a named landmark")
+  answer = "The flock landed in square {puzzle.landing.square.reference()}, at {place}. "
+    + "It set out from {position_words(puzzle.start)}."
 
   layers = map_drawing.tiles(land) + route(stages, land.size) + name_plates(names, land.size)
   var body: List<Html> = [
