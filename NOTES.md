@@ -2,9 +2,12 @@
 
 ## Open questions
 - **When does a first entry "give away the position"?** Taken to mean that only one square fits it,
-  even if several headings do.
+  even if several headings do. So an easy puzzle's first entry may leave just two squares, as about
+  one in 500 does.
 - **How much of such a diary gets vaguer?** The first entry's sightings do. The later entries are
   then written to suit it, and may be exact, since they still have to narrow the search to one.
+
+A stricter answer to either would change old puzzles (rule 10), so it would need a new option.
 
 ## Rules that must always hold
 1. Exactly one starting square and heading fit the whole diary.
@@ -17,7 +20,8 @@
 8. The key's route and worked diary give the flock's real position at each entry.
 9. The command prints the diary but never the answer, so it can be run in front of a class.
 10. A number and a level always make the same map, place names and diary, even after an update, so
-    that a lost key can be reprinted.
+    that a lost key can be reprinted. Both sheets show them.
+11. Each sheet prints on one page, and its words and arrows can be read in gray.
 
 ## Other rules
 - In each entry the plane turns or keeps straight on, then flies one to three squares along a row or

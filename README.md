@@ -14,9 +14,9 @@ Build the program with `stet build`, and give it a folder to save in:
     4. We turned left, flew one square and landed. To the south was a village with a windmill.
     Saved flock-3-easy-puzzle.svg and flock-3-easy-key.svg.
 
-Each file is an A4 page, which a browser can open. The **puzzle** has the map, the diary and a space
-for the answer. The **key** has the real journey, and a small map for each entry, with the positions
-that still fit and the starts that it ruled out.
+Each file is an A4 page, which a browser can open and print, in color or gray. The **puzzle** has
+the map, the diary and a space for the answer. The **key** has the real journey, and a small map for
+each entry, with the positions that still fit and the starts that it ruled out.
 
 The same number (0 to 4294967295) and level make the same puzzle again, and replace its files. Leave
 out `--number` for one at random. The exit code is 1 if a file can't be saved, and 2 for a bad option.
@@ -34,7 +34,8 @@ out `--number` for one at random. The exit code is 1 if a file can't be saved, a
 - A position fits an entry just when the rules in src/meaning.stet say so. A leg ends on the side of
   the pilot that she turned to, at the distance given, facing away from where it began. A sighting is
   made from there, of the square below or the very next one on that side or bearing. Nothing past the
-  map's edge fits. "A wood" is either wood and nothing else, and so on.
+  map's edge fits. "A wood" is either wood and nothing else, and so on. Looking up what's in a
+  square is only tested.
 - The search keeps every start that fits the entries so far, once each, and no other.
 - The key's lists for each entry have the flock's real position, just the starts that still fit, and
   just those that the entry ruled out (none are listed for the first). The marks that are made from
@@ -42,13 +43,15 @@ out `--number` for one at random. The exit code is 1 if a file can't be saved, a
 - Making an entry vaguer changes it, and never rules out a position that fitted it. A vaguer
   description fits more kinds of square. A rewritten first entry is still true of the real start.
 - Apart from help with the options, one function does all the printing to standard output. It's given
-  only the diary and the two files' names, which hold just the number and the level. Making and
-  saving a puzzle writes nothing to standard error. The words that are printed are only tested.
+  only the diary and the two files' names, which hold just the number and the level. The program
+  reports nothing of its own on standard error unless it fails. The words that are printed, and
+  which sheet goes in which file, are only tested.
 
 **Checked for each puzzle as it's made,** by a check that's proved to let no exception through, and
 to refuse no fair diary. If it failed, the program would stop without saving.
 - Exactly one starting square and heading fit the whole diary, and they lead to the landing place.
-- Some square other than the real start also fits the first entry.
+- Some square other than the real start also fits the first entry. That this entry is the take-off,
+  before the plane has moved, is only tested.
 
 **Only tested:**
 - All the wording and drawing. A separate solver (src/pupil.tests) reads just the puzzle's SVG,
@@ -56,6 +59,10 @@ to refuse no fair diary. If it failed, the program would stop without saving.
   worked diary, and with its candidates after every entry.
 - What the sheet teaches: the compass rose, the little plane's left and right, the legend and the
   rules.
+- Words and arrows stand out from what's painted under or over them, and the key's three
+  kinds of arrow differ in gray. Each is judged at one spot, without the landmarks' pictures.
+- Chromium prints each sheet on one page. That's slow/print.sh, which the gate doesn't run.
+- A kill, a power cut or a failing disk doesn't spoil the files of a puzzle that's being made again.
 - The same number and level make the same puzzle after an update. Three whole puzzles, and the
   diaries of 350, are compared with the first version's.
 - A first entry that gives the position away is rewritten, and not just dropped.
