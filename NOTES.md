@@ -1,13 +1,8 @@
 # Notes
 
 ## Open questions
-- **When does a first entry "give away the position"?** Taken to mean that only one square fits it,
-  even if several headings do. So an easy puzzle's first entry may leave just two squares, as about
-  one in 500 does.
-- **How much of such a diary gets vaguer?** The first entry's sightings do. The later entries are
-  then written to suit it, and may be exact, since they still have to narrow the search to one.
-
-A stricter answer to either would change old puzzles (rule 10), so it would need a new option.
+- **Can a pupil's name have a colon in it?** Taken to be no. The name ends at the line's first colon,
+  so `Ann: easy: hard` and a bare `Ann:` are both refused as unknown levels.
 
 ## Rules that must always hold
 1. Exactly one starting square and heading fit the whole diary.
@@ -18,10 +13,17 @@ A stricter answer to either would change old puzzles (rule 10), so it would need
 6. The pupil's sheet doesn't name or mark the start or the landing place.
 7. The sheet's compass rose, little plane, legend and rules agree with the diary and the map.
 8. The key's route and worked diary give the flock's real position at each entry.
-9. The command prints the diary but never the answer, so it can be run in front of a class.
+9. The command prints the diary, or for a class who has which puzzle, but never a start or a landing
+   place, so it can be run in front of a class.
 10. A number and a level always make the same map, place names and diary, even after an update, so
     that a lost key can be reprinted. Both sheets show them.
-11. Each sheet prints on one page, and its words and arrows can be read in gray.
+11. Each sheet prints on one page, and its words and arrows can be read in gray. A pack has no blank
+    or split pages, and no pupil's name overlaps anything.
+12. The key's big map shows the start's heading, and leaves every landmark recognizable.
+13. No two pupils in a pack have the same landing square, whatever their levels.
+14. The answer, key and table under a pupil's name are right for the sheet that bears that name. So a
+    pupils' file is never left beside another pack's teacher's file.
+15. The pupils' file gives away no start and no landing place, not even as an example.
 
 ## Other rules
 - In each entry the plane turns or keeps straight on, then flies one to three squares along a row or
@@ -30,9 +32,20 @@ A stricter answer to either would change old puzzles (rule 10), so it would need
   heading on the compass.
 - A journey doesn't fit if it leaves the map, or needs a sighting past the edge. The sheet says so.
 - Columns are lettered from the west, and rows are numbered from the south.
+- A first entry gives away the position if only one square fits it, even with several headings. Two
+  squares are enough. Only the first entry is made vaguer, and later ones may be exact.
 - A sighting gets vaguer in two steps: "a pine wood", "a wood", "a landmark in the mist". The first
   entry is also made vaguer if it leaves fewer starts than the level wants.
 - The flight starts and ends at a named landmark, never crosses its own track, and averages at least
   one and a half squares a leg.
 - After the take-off, entries use the compass and the pilot's sides by turns, and no description is
   used twice. Only the last entry leaves a single candidate.
+- A class list is UTF-8. Any other encoding counts as unreadable.
+- A name's 40 characters are counted as a reader would, so a letter with its accents is one. Names
+  that differ at all, even just in letter case, aren't repeats.
+- Tabs and no-break spaces around a name or a level are ignored, like other spaces.
+- A long name is squeezed to fit its place on the page, and never cut short.
+- On the screen, a control character in a name, other than a tab, is shown as U+FFFD.
+- Only the last extension is dropped from the list's name, so `7b.maps.txt` gives `7b.maps-…`.
+- If a different pack has the same file names, its pupils' file is removed first. So a run that fails
+  part way may leave a teacher's file alone.
