@@ -88,3 +88,23 @@ pub fn faint_arrows(key: [Item]) -> List<Text> {
 
   faint
 }
+
+// The pictures on a map whose middles have something solid drawn over them. The middle has the
+// boat, the island, the church or the mill, which is what tells one landmark from another.
+pub fn hidden_pictures(map: [Item]) -> List<Text> {
+  var hidden = List<Text>(), above = List<(Spot, Spot)>()
+  for item in reverse map {
+    if item.tag == "path" or item.picture() == "plane" {
+      above.push(box_around(item.spot, item.spot, 25.0))  // No arrow or wing reaches further.
+    } else if item.picture() is some(id) {
+      (from, to) = (item.spot.shifted(22.0, 13.0), item.spot.shifted(45.0, 46.0))
+      if above.any(((a, b)) => a.x < to.x and from.x < b.x and a.y < to.y and from.y < b.y) {
+        hidden.push(id)
+      }
+    } else if item.get("opacity") is none and item.get("fill") != "none" {
+      above += boxes(item)
+    }
+  }
+
+  hidden
+}

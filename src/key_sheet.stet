@@ -12,6 +12,7 @@ import ./tracker { Candidate, leads_to }
 import ./wording
 
 const journey_frame = Frame { x: 62, y: 130, width: 360, font_size: 12 }
+const corner_offset = 21  // How far the route's marks are from a square's center, across and up.
 const panels_y = 574
 const panel_height = 268  // This leaves room for the longest caption at any level.
 const max_panel_map_width = 180
@@ -83,27 +84,33 @@ fn position_words(position: Position) -> Text {
 }
 
 // The flock's track, with each entry's number where it was written, and the plane where it landed.
+// It keeps to the squares' top left corners, which the landmarks' pictures leave free.
 fn route(stages: [Stage], size: MapSize) -> List<Html> {
-  centers = stages.map(stage => map_drawing.center(stage.flock.square, size))
-  points = centers.map(((x, y)) => "{x},{y}").join(" ")
+  corners = stages.map(stage => {
+    (x, y) = map_drawing.center(stage.flock.square, size)
+    (x - corner_offset, y - corner_offset)
+  })
+
+  points = corners.map(((x, y)) => "{x},{y}").join(" ")
   var drawn: List<Html> = [
     veil(size, 0.3),
     """
       <g fill="none" stroke-linejoin="round">
-      <polyline points="{points}" stroke="#fff" stroke-width="12"/>
-      <polyline class="route" points="{points}" stroke="#c8402f" stroke-width="6"/>
+      <polyline points="{points}" stroke="#fff" stroke-width="6"/>
+      <polyline class="route" points="{points}" stroke="#c8402f" stroke-width="4"/>
       </g>
 
       """,
+    start_arrow(stages[0].flock, size),
   ]
-  for index, (x, y) in centers {
+  for index, (x, y) in corners {
     drawn.push(
       if index < stages.size - 1 {
-        page.badge(x, y, index + 1, radius: 16)
+        page.badge(x, y, index + 1, radius: 11)
       } else {
         """
-          <circle cx="{x}" cy="{y}" r="20" fill="#fff" stroke="#c8402f" stroke-width="3"/>
-          <use href="#plane" transform="translate({x} {y}) rotate({stages[index].flock.heading.degrees}) scale(0.7)"/>
+          <circle cx="{x}" cy="{y}" r="12" fill="#fff" stroke="#c8402f" stroke-width="1.5"/>
+          <use href="#plane" transform="translate({x} {y}) rotate({stages[index].flock.heading.degrees}) scale(0.46)"/>
 
           """
       }
@@ -111,6 +118,17 @@ fn route(stages: [Stage], size: MapSize) -> List<Html> {
   }
 
   drawn
+}
+
+// Shows the start's heading, just below the first entry's number. The track may run under it, so
+// it has a white disc of its own.
+fn start_arrow(start: Position, size: MapSize) -> Html {
+  (x, y) = map_drawing.center(start.square, size)
+  """
+    <g transform="translate({x - corner_offset} {y + 1}) scale(0.45)">
+    <circle cx="0" cy="0" r="24" fill="#fff"/>{arrow(:flock, 0, 0, start.heading.degrees)}</g>
+
+    """
 }
 
 // The place names, each on a pale strip, so that it can be read where the route passes under it.

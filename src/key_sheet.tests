@@ -2,6 +2,7 @@ import ./fixtures { at, valley, valley_diary }
 import ./ink
 import ./maker
 import ./paper
+import ./pupil
 
 test "the last stage has the flock alone, and names the start that was ruled out" {
   stage = stage_after(Puzzle(valley(), valley_diary()), 2)
@@ -14,7 +15,7 @@ test "the key gives the answer, the route and a panel for each entry" {
   svg = draw(Puzzle(valley(), valley_diary()), 1, :easy)
   expect svg.contains("The flock landed in square A2, at ")
   expect svg.contains("It set out from B3, facing west.")
-  expect svg.contains(`class="route" points="90,30 30,30 30,90"`)
+  expect svg.contains(`class="route" points="69,9 9,9 9,69"`)
   expect (svg.count(">2 positions fit<"), svg.count(">1 position fits<")) == (2, 1)
   expect svg.contains(`class="ruled_out" transform="translate(150 90) rotate(0)"`)  // C2
 }
@@ -50,4 +51,13 @@ test "the landing place's name can be read when the flock comes in from the sout
   key = paper.read(draw(maker.make(3, :easy), 3, :easy))
   expect key.any(item => item.words == "Trout Lake")
   expect not ink.faint_words(key).has("Trout Lake")
+}
+
+test "easy puzzle 3's windmill in F4 and lake in F5 aren't hidden by the route" {
+  key = paper.read(draw(maker.make(3, :easy), 3, :easy))
+  expect ink.hidden_pictures(pupil.read_map(key).items) == []
+}
+
+test "the start's arrow stands out when the flock leaves to the south, under it" {
+  expect ink.faint_arrows(paper.read(draw(maker.make(3, :easy), 3, :easy))) == []
 }

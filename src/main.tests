@@ -122,6 +122,8 @@ fn expect_pupil_agrees_with_key(sheet_svg: Str, key_svg: Str) {
   stops = List.filled_by(diary.size, index => pupil.solve(pictures, diary[..index + 1])[start])
   expect_diary_names_no_place(map, diary)
   expect_route(pupil.read_map(key), stops)
+  expect pupil.read_map(key).arrows(key, "the real flock") == [start]
+  expect ink.hidden_pictures(pupil.read_map(key).items) == []
   expect_worked_diary(key, map, diary, stops)
   expect_panels(key, map, diary, stops)
 
