@@ -60,7 +60,7 @@ fn stage_after(puzzle: Puzzle, index: Size) -> Stage {
   Stage { flock, fitting, ruled_out }
 }
 
-pub fn draw(puzzle: Puzzle, number: u32, level: Level) -> Text {
+pub fn draw(puzzle: Puzzle, number: u32, level: Level, pupil: Str? = none) -> Html {
   land = puzzle.land
   names = story.place_names(land, number)
   stages = List.filled_by(puzzle.entries.size, index => stage_after(puzzle, index))
@@ -76,7 +76,7 @@ pub fn draw(puzzle: Puzzle, number: u32, level: Level) -> Text {
     panels_legend(),
   ]
   for index, stage in stages { body.push(panel(puzzle, index, stage)) }
-  page.svg("Where the Flock Landed: the Key", number, level, body)
+  page.svg("Where the Flock Landed: the Key", number, level, body, pupil)
 }
 
 fn position_words(position: Position) -> Text {

@@ -49,8 +49,9 @@ fn run(options: Options) {
   sheet_name = "flock-{number}-{level.name}-puzzle.svg"
   key_name = "flock-{number}-{level.name}-key.svg"
   io.make_folders(folder)
-  io.save("{folder}/{key_name}", key_sheet.draw(puzzle, number, level))
-  io.save("{folder}/{sheet_name}", puzzle_sheet.draw(puzzle.land, puzzle.entries, number, level))
+  io.save("{folder}/{key_name}", key_sheet.draw(puzzle, number, level).xml())
+  sheet = puzzle_sheet.draw(puzzle.land, puzzle.entries, number, level)
+  io.save("{folder}/{sheet_name}", sheet.xml())
 
   print_diary(puzzle.entries, sheet_name, key_name)
 }

@@ -58,8 +58,8 @@ test "making a puzzle again replaces its files with just what was drawn" with sc
     write_file("sheets/flock-3-easy-key.svg", "spoiled")
     expect run_command("sheets -n 3 -l easy").exit_code == 0
     expect read_file("sheets/flock-3-easy-puzzle.svg")
-      == puzzle_sheet.draw(puzzle.land, puzzle.entries, 3, :easy)
-    expect read_file("sheets/flock-3-easy-key.svg") == key_sheet.draw(puzzle, 3, :easy)
+      == puzzle_sheet.draw(puzzle.land, puzzle.entries, 3, :easy).xml()
+    expect read_file("sheets/flock-3-easy-key.svg") == key_sheet.draw(puzzle, 3, :easy).xml()
   })
 }
 
@@ -202,8 +202,8 @@ test "a pupil with only the printed sheet finds what the key shows" (number: u32
   set_time_limit(120s)  // An unlucky number needs many maps at the hard level.
   puzzle = maker.make(number, level)
   expect_pupil_agrees_with_key(
-    puzzle_sheet.draw(puzzle.land, puzzle.entries, number, level),
-    key_sheet.draw(puzzle, number, level),
+    puzzle_sheet.draw(puzzle.land, puzzle.entries, number, level).xml(),
+    key_sheet.draw(puzzle, number, level).xml(),
   )
 }
 
@@ -220,8 +220,8 @@ test "a pupil can solve the files that the command saves" with scenarios {
 test "no word or arrow is lost in what's painted under or over it" (number: u32, level: Level) {
   set_time_limit(120s)  // An unlucky number needs many maps at the hard level.
   puzzle = maker.make(number, level)
-  sheet = paper.read(puzzle_sheet.draw(puzzle.land, puzzle.entries, number, level))
-  key = paper.read(key_sheet.draw(puzzle, number, level))
+  sheet = paper.read(puzzle_sheet.draw(puzzle.land, puzzle.entries, number, level).xml())
+  key = paper.read(key_sheet.draw(puzzle, number, level).xml())
   expect ink.faint_words(sheet) == []
   expect ink.faint_words(key) == []
   expect ink.faint_arrows(key) == []

@@ -1,5 +1,6 @@
 // The A4 page that each sheet is drawn on, at 96 units to the inch.
 import markup
+import unicode
 import ./level { Level }
 
 pub const width = 794
@@ -12,20 +13,51 @@ const ornaments: Html = embed "ornaments.svg"
 // Without this, a browser whose paper is shorter than A4 prints the foot on a second page.
 const page_style: Html = "<style>@page \{ size: A4; margin: 0 \}</style>"
 
+// A pupil's name goes between the longest puzzle number and the geese on the puzzle sheet.
+const name_x = 240
+const name_width = 350
+
 // The number and level are printed on every sheet, to pair a puzzle with its key.
-pub fn svg(title: Str, number: u32, level: Level, body: [Html]) -> Text {
-  document: Html = """
+pub fn svg(title: Str, number: u32, level: Level, body: [Html], pupil: Str? = none) -> Html {
+  name: Html = if pupil is some(words) {
+    fitted_name(name_x, 89, words, 14, name_width)
+  } else {
+    ""
+  }
+
+  titled(title, "Puzzle {number}, {level.name}", [name] + body)
+}
+
+pub fn titled(title: Str, subtitle: Str, body: [Html]) -> Html {
+  """
     <svg xmlns="http://www.w3.org/2000/svg" width="210mm" height="297mm" viewBox="0 0 {width} {height}"
       font-family="Arial, 'Liberation Sans', Helvetica, sans-serif" fill="#33302a">
     <title>{title}</title>
     {page_style}
     {terrain_symbols}{ornaments}<rect width="{width}" height="{height}" fill="#fff"/>
     <text x="{margin}" y="68" font-family="Georgia, 'Liberation Serif', serif" font-size="32" font-weight="bold">{title}</text>
-    <text x="{margin}" y="89" font-size="13" fill="#6b6555">Puzzle {number}, {level.name}</text>
+    <text x="{margin}" y="89" font-size="13" fill="#6b6555">{subtitle}</text>
     {body}</svg>
 
     """
-  document.xml()
+}
+
+// Only the browser knows how wide a name is, so one that might not fit is told how wide to be. A
+// letter is taken to be at most an em for each of its bytes, and usually just over half an em.
+pub fn fitted_name(x: Int, y: Int, name: Str, font_size: Int, room: Int) -> Html {
+  length = min(unicode.display_width(name) * font_size * 55 / 100, room)
+  if name.size * font_size <= room {
+    """
+      <text x="{x}" y="{y}" font-size="{font_size}" font-weight="bold" xml:space="preserve">{name}</text>
+
+      """
+  } else {
+    """
+      <text x="{x}" y="{y}" font-size="{font_size}" font-weight="bold" xml:space="preserve"
+        textLength="{length}" lengthAdjust="spacingAndGlyphs">{name}</text>
+
+      """
+  }
 }
 
 pub fn heading(x: Int, y: Int, words: Str) -> Html {

@@ -12,8 +12,20 @@ test "the pictures are the ones that were checked by eye" {
 }
 
 test "a sheet asks the browser for a whole A4 page, so that it isn't split over two" {
-  sheet = paper.read(svg("A title", 1, :easy, []))
+  sheet = paper.read(svg("A title", 1, :easy, []).xml())
   expect sheet[0].get("width") == "210mm" and sheet[0].get("height") == "297mm"
   expect sheet.filter(item => item.tag == "style").map(item => item.words)
     == [`@page { size: A4; margin: 0 }`]
+}
+
+test "a pupil's name is shown as written, beside the number and level" {
+  name = each("O'Neill, Zoë", `Sam & "Jo" <pair>`, "&lt;</text>")
+  texts = paper.texts(paper.read(svg("A title", 7, :hard, [], name).xml()))
+  expect texts.map(text => text.words) == ["A title", "Puzzle 7, hard", name]
+}
+
+test "a wide name is squeezed into its room, and a short one is left alone" {
+  (name, length) = each(("W".repeat(40), "250"), ("王".repeat(40), "250"), ("Ann Lee", "none"))
+  text = paper.read(fitted_name(0, 0, name, 12, 250).xml())[0]
+  expect (text.get("textLength") else "none") == length
 }

@@ -50,7 +50,7 @@ fn read_item(source: Str, words: Str, parent: Spot) -> Item {
   var item = Item {
     tag: source.cut(' ').0,
     attributes: source.replace("'", `"`),
-    words: words.replace("&#39;", "'"),
+    words: unescaped(words),
     spot: parent,
   }
 
@@ -67,6 +67,11 @@ fn read_item(source: Str, words: Str, parent: Spot) -> Item {
 
   item.spot = item.spot.shifted(number(item.get("x") else "0"), number(item.get("y") else "0"))
   item
+}
+
+fn unescaped(words: Str) -> Text {
+  quoted = words.replace("&#39;", "'").replace("&quot;", `"`)
+  quoted.replace("&lt;", "<").replace("&gt;", ">").replace("&amp;", "&")
 }
 
 fn number(text: Str) -> F64 { text.to_float() else panic("that isn't a number") }

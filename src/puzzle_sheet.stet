@@ -13,15 +13,27 @@ const map_frame = Frame { x: 64, y: 140, width: 520, font_size: 14 }
 const sidebar_x = 600
 const diary_y = 712
 
-pub fn draw(land: Countryside, entries: [Entry], number: u32, level: Level) -> Text {
+pub fn draw(
+  land: Countryside,
+  entries: [Entry],
+  number: u32,
+  level: Level,
+  pupil: Str? = none,
+) -> Html {
   labels = map_drawing.labels(story.place_names(land, number), land.size)
-  page.svg("Where Did the Flock Land?", number, level, [
-    introduction(),
-    map_frame.around(land.size, map_drawing.tiles(land) + labels),
-    sidebar(),
-    diary_page(entries, number),
-    instructions(),
-  ])
+  page.svg(
+    "Where Did the Flock Land?",
+    number,
+    level,
+    [
+      introduction(),
+      map_frame.around(land.size, map_drawing.tiles(land) + labels),
+      sidebar(),
+      diary_page(entries, number),
+      instructions(pupil),
+    ],
+    pupil,
+  )
 }
 
 fn introduction() -> Html {
@@ -85,7 +97,7 @@ fn diary_page(entries: [Entry], number: u32) -> Html {
     """
 }
 
-fn instructions() -> Html {
+fn instructions(pupil: Str?) -> Html {
   rules = page.paragraph(margin, 948, [
     "• Left and right are the pilot's. In each entry the plane turns first, then flies, and then the pilot looks around.",
     "• “Below us” is the plane's own square. Anything else that she sees is in the very next square in that direction.",
@@ -93,12 +105,14 @@ fn instructions() -> Html {
     "• Nothing in the diary is past the edge of the map.",
     "• Tip: draw an arrow for every square and direction that fits entry 1. Follow each one until an entry rules it out.",
   ])
+  name: Html = if pupil is some(words) { page.fitted_name(114, 1082, words, 15, 630) } else { "" }
+  name_line_end = if pupil is none { 336 } else { 750 }
   """
     {rules}<g font-size="16" font-weight="bold">
     <text x="{margin}" y="1052">The flock landed in square</text><text x="344" y="1052">at a place called</text>
     </g>
     <text x="{margin}" y="1084" font-size="12.5">Your name</text>
-    <path d="M256 1054h80M476 1054H750M110 1086H336" stroke="#33302a"/>
+    {name}<path d="M256 1054h80M476 1054H750M110 1086H{name_line_end}" stroke="#33302a"/>
 
     """
 }

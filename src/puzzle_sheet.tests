@@ -9,13 +9,13 @@ fn without_entries(svg: Str) -> Text {
 test "nothing but the diary's own lines depends on the flight" {
   level = each(Level.all)
   puzzle = maker.make(1, level)
-  sheet = draw(puzzle.land, puzzle.entries, 1, level)
-  another_flight = draw(puzzle.land, maker.make(2, level).entries, 1, level)
+  sheet = draw(puzzle.land, puzzle.entries, 1, level).xml()
+  another_flight = draw(puzzle.land, maker.make(2, level).entries, 1, level).xml()
   expect sheet != another_flight
   expect without_entries(sheet) == without_entries(another_flight)
 }
 
-fn printed_sheet() -> List<Item> { paper.read(draw(valley(), valley_diary(), 1, :easy)) }
+fn printed_sheet() -> List<Item> { paper.read(draw(valley(), valley_diary(), 1, :easy).xml()) }
 
 fn only_text(sheet: [Item], words: Str) -> Item {
   [text] = sheet.filter(item => item.words == words) else panic("those words aren't there once")
@@ -85,4 +85,10 @@ test "the sheet teaches the rules that the diary was written by" {
 test "the sheet asks for the landing place" {
   words = paper.texts(printed_sheet()).map(text => text.words)
   expect words.has("The flock landed in square") and words.has("at a place called")
+}
+
+test "a pupil's own sheet has their name filled in" {
+  sheet = paper.read(draw(valley(), valley_diary(), 1, :easy, "Ann Lee").xml())
+  blank = only_text(sheet, "Your name").spot.shifted(70.0, 0.0)
+  expect paper.nearest(paper.texts(sheet), blank).words == "Ann Lee"
 }
