@@ -1,29 +1,35 @@
-// flock FOLDER [--number N] [--level easy|medium|hard]
+// flock FOLDER [--number N] [--level easy|medium|hard] [--class LIST]
 import cli
 import io
+import unicode
+import ./class_list { Pupil, Refusal }
 import ./diary { Entry }
 import ./key_sheet
 import ./level { Level }
 import ./maker
+import ./pack { Pack }
+import ./pack_files
 import ./puzzle_sheet
 import ./wording
 
 // Makes a map-reading puzzle, saves it and its key in FOLDER as SVG, and prints its diary.
+// With --class, saves a file of puzzles for the pupils and a file of answers for the teacher.
 data Options {
   folder: cli.File,
   number: u32?,            // which puzzle to make, or one at random if it's left out
   level: Level = :medium,  // how large the map is, and how long the diary
+  class: cli.File?,        // a file with a pupil on each line, as "Ben" or "Ann Lee: hard"
 }
 
 Options is cli.Cli {
-  folder as "FOLDER", number as "-n --number", level as "-l --level"
+  folder as "FOLDER", number as "-n --number", level as "-l --level", class as "--class LIST"
 }
 
 // A number that's picked at random is short enough to copy from a printed sheet.
 const random_numbers = 100_000
 
-// Nothing goes to standard output but the diary, or help with the options.
-claim never uses Stdout except [print_diary, cli.read, cli.report]
+// Nothing goes to standard output but the diary, who has which puzzle, or help with the options.
+claim never uses Stdout except [print_diary, print_class, cli.read, cli.report]
 
 // The diary that's printed is the puzzle's, and the files' names can't hold the answer either.
 claim before print_diary(entries, sheet, key) {
@@ -34,6 +40,17 @@ claim before print_diary(entries, sheet, key) {
   }
 }
 
+// For a class, it's each pupil and their number, and the files' names hold no answer either.
+claim before print_class(numbers, pupils_name, teacher_name) {
+  any Pack.new(_, first) returned made {
+    numbers == made.assignments.map(given => (given.pupil, given.number))
+      and any file_stem(_) returned stem {
+        pupils_name == "{stem}-{first}-pupils.html"
+          and teacher_name == "{stem}-{first}-teacher.html"
+      }
+  }
+}
+
 // Nor can the answer reach the class by standard error, which is only for a run that fails.
 claim never uses Log except [cli.read, cli.report, io.report]
 
@@ -41,11 +58,18 @@ fn run(options: Options) {
   claim never uses Log
 
   number = options.number else u32(Random.below(random_numbers))
-  level = options.level
+  folder = options.folder.path()
+  if options.class is some(list) {
+    make_pack(folder, list, number, options.level)
+  } else {
+    make_puzzle(folder, number, options.level)
+  }
+}
+
+fn make_puzzle(folder: Path, number: u32, level: Level) {
   puzzle = maker.make(number, level)
 
   // The names hold all that decides the puzzle, so a key never sits beside another puzzle's sheet.
-  folder = options.folder.path()
   sheet_name = "flock-{number}-{level.name}-puzzle.svg"
   key_name = "flock-{number}-{level.name}-key.svg"
   io.make_folders(folder)
@@ -62,10 +86,55 @@ fn print_diary(entries: [Entry], sheet_name: Str, key_name: Str) {
   Console.print("Saved {sheet_name} and {key_name}.")
 }
 
+fn make_pack(folder: Path, list: cli.File, first_number: u32, usual_level: Level) {
+  pack = Pack(class_list.parse(io.read_text(list.path()), usual_level), first_number)
+
+  stem = file_stem(list.setting().path_text())
+  pupils_name = "{stem}-{first_number}-pupils.html"
+  teacher_name = "{stem}-{first_number}-teacher.html"
+  io.make_folders(folder)
+  io.save("{folder}/{teacher_name}", pack_files.for_teacher(pack))
+  io.save("{folder}/{pupils_name}", pack_files.for_pupils(pack))
+
+  print_class(pack.assignments.map(given => (given.pupil, given.number)), pupils_name, teacher_name)
+}
+
+// A file's name without its folder or extension. A dot at the start doesn't begin an extension.
+fn file_stem(path: Str) -> Text {
+  name = path.cut_last('/').1 else path
+  stem = name.cut_last('.').0
+  if stem.is_empty() { name } else { stem }
+}
+
+// It's given no puzzles, so it can't give an answer away.
+fn print_class(numbers: [(Pupil, u32)], pupils_name: Str, teacher_name: Str) {
+  for (pupil, number) in numbers {
+    Console.print("{safe_for_terminal(pupil.name)}: puzzle {number}, {pupil.level.name}")
+  }
+
+  Console.print("Saved {pupils_name} and {teacher_name}.")
+}
+
+fn safe_for_terminal(name: Str) -> Text {
+  var shown = ""
+  for letter in name.chars {
+    is_command = unicode.category(letter) == :control and letter != '\t'
+    shown.push_char(if is_command { '\u{fffd}' } else { letter })
+  }
+
+  shown
+}
+
 fn main() -> u8 {
   claim if result == 0 { io.report never called }
 
   options = cli.read<Options>("flock") catch e { return cli.report(e) }
-  run(options) catch e { return io.report(1, "flock: {e}") }
+  run(options) catch e {
+    return match e {
+      Refusal(refusal) => io.report(2, "flock: {refusal}")
+      io.Error(error) => io.report(1, "flock: {error}")
+    }
+  }
+
   0
 }

@@ -226,3 +226,127 @@ test "no word or arrow is lost in what's painted under or over it" (number: u32,
   expect ink.faint_words(key) == []
   expect ink.faint_arrows(key) == []
 }
+
+// A pack for a class.
+
+fn saved_pages(path: Str) -> List<Text> {
+  paper.pages(read_file(path) else panic("a file is missing"))
+}
+
+test "a pack prints who has which puzzle and the files' names, and nothing else" with scenarios {
+  (path, list, options, stdout) = each(
+    (
+      "7b.txt",
+      "Ann Lee\nBen\nCara\nDev\nEve\n",
+      "--number 4 --level easy",
+      """
+        Ann Lee: puzzle 4, easy
+        Ben: puzzle 5, easy
+        Cara: puzzle 6, easy
+        Dev: puzzle 8, easy
+        Eve: puzzle 10, easy
+        Saved 7b-4-pupils.html and 7b-4-teacher.html.
+
+        """,
+    ),
+    (
+      "mixed.txt",
+      "Ann Lee: hard\nBen\nCara: easy\nDev\n",
+      "--number 50",
+      """
+        Ann Lee: puzzle 50, hard
+        Ben: puzzle 51, medium
+        Cara: puzzle 54, easy
+        Dev: puzzle 55, medium
+        Saved mixed-50-pupils.html and mixed-50-teacher.html.
+
+        """,
+    ),
+    (
+      "lists/year8.txt",
+      "\u{feff}  O'Neill, Zoë  \r\n\r\nSam & Jo <pair> :  EASY \r\nŁukasz",
+      "--number 4294967294",
+      """
+        O'Neill, Zoë: puzzle 4294967294, medium
+        Sam & Jo <pair>: puzzle 4294967295, easy
+        Łukasz: puzzle 0, medium
+        Saved year8-4294967294-pupils.html and year8-4294967294-teacher.html.
+
+        """,
+    ),
+  )
+  with_tool(() => {
+    write_file(path, list)
+    expect run_command("out --class {path} {options}") == CommandResult { stdout }
+  })
+}
+
+expect ["a.b/7b", "./7b.maps.txt", "/.7b", "7b."].map(path => file_stem(path))
+  == ["7b", "7b.maps", ".7b", "7b"]
+
+expect safe_for_terminal("Zoë\tLee\u{1b}[2J") == "Zoë\tLee\u{fffd}[2J"
+
+test "a bad list is refused by its first bad line, and nothing is saved" with scenarios {
+  crowd = List.filled_by(37, index => "Pupil {index + 1}\n").join("")
+  (list, words) = each(
+    ("Ann\n\nBen: hrad\nAnn\n", "line 3 "),
+    ("Ann: easy\nBen\nCara\n  Ann : hard\n", "line 4 "),
+    (crowd, "line 37 "),
+    ("\n", "no pupils"),
+  )
+  with_tool(() => {
+    write_file("7b.txt", list)
+    expect_no_pack("7b.txt", 2, words)
+  })
+}
+
+test "a list that can't be read is reported, and nothing is saved" with scenarios {
+  path = each("missing/7b.txt", "7b", "7b/7b.txt")
+  with_tool(() => {
+    write_file("7b/7b.txt", ['Z', 'o', 0xeb])  // This isn't UTF-8.
+    expect_no_pack(path, 1, "\"{path}\": ")
+  })
+}
+
+fn expect_no_pack(list: Str, exit_code: Int, words: Str) {
+  outcome = run_command("out --class {list} -n 1")
+  expect (outcome.exit_code, outcome.stdout) == (exit_code, "")
+  expect outcome.stderr.starts_with("flock: ") and outcome.stderr.contains(words)
+  expect read_file("out/7b-1-pupils.html") is none and read_file("out/7b-1-teacher.html") is none
+}
+
+test "what the teacher has under each name is right for the sheet with that name" with scenarios {
+  class = [
+    ("O'Neill, Zoë", 50, "hard"),
+    ("Sam & Jo <pair>", 51, "medium"),
+    ("Łukasz", 54, "easy"),
+    ("Dev", 55, "medium"),
+  ]
+  with_tool(() => {
+    write_file("7b.txt", "O'Neill, Zoë: hard\nSam & Jo <pair>\nŁukasz: easy\nDev\n")
+    expect run_command("out --class 7b.txt -n 50").exit_code == 0
+    pupils = saved_pages("out/7b-50-pupils.html")
+    teacher = saved_pages("out/7b-50-teacher.html")
+    expect (pupils.size, teacher.size) == (4, 4)
+    for index, (name, number, level) in class {
+      (sheet, key) = (pupils[index], teacher[index])
+      for svg in [sheet, key] {
+        words = paper.texts(paper.read(svg)).map(text => text.words)
+        expect words.has(name) and words.has("Puzzle {number}, {level}")
+      }
+
+      expect_same_puzzle_as_alone(paper.read(sheet), name, number, level)
+      expect_pupil_agrees_with_key(sheet, key)
+    }
+  })
+}
+
+// The pupil's name is all that a pack adds to the sheet.
+fn expect_same_puzzle_as_alone(sheet: [Item], name: Str, number: Int, level: Str) {
+  expect run_command("alone -n {number} -l {level}").exit_code == 0
+  alone = paper.read(saved_pages("alone/flock-{number}-{level}-puzzle.svg")[0])
+  expect sheet
+      .filter(item => item.words != name)
+      .map(item => (item.picture(), item.words, item.spot))
+    == alone.map(item => (item.picture(), item.words, item.spot))
+}

@@ -142,3 +142,8 @@ pub fn Item.gray_of(self, part: Str) -> F64? {
   color = try @get(part)
   if color == "none" { none } else { gray(color) }
 }
+
+// The source of each SVG in a pack's file.
+pub fn pages(html: Str) -> List<Text> {
+  html.split_text("<svg").list()[1..].map(rest => "<svg{rest.cut_text("</svg>").0}</svg>")
+}
