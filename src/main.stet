@@ -92,9 +92,7 @@ fn make_pack(folder: Path, list: cli.File, first_number: u32, usual_level: Level
   stem = file_stem(list.setting().path_text())
   pupils_name = "{stem}-{first_number}-pupils.html"
   teacher_name = "{stem}-{first_number}-teacher.html"
-  io.make_folders(folder)
-  io.save("{folder}/{teacher_name}", pack_files.for_teacher(pack))
-  io.save("{folder}/{pupils_name}", pack_files.for_pupils(pack))
+  pack_files.save(pack, folder, pupils_name, teacher_name)
 
   print_class(pack.assignments.map(given => (given.pupil, given.number)), pupils_name, teacher_name)
 }

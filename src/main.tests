@@ -1,4 +1,5 @@
 // These tests run the real main on a simulated machine.
+import sim
 import server/scenarios { CommandResult, read_file, run_command, write_file }
 import ./ink
 import ./paper { Item }
@@ -349,4 +350,57 @@ fn expect_same_puzzle_as_alone(sheet: [Item], name: Str, number: Int, level: Str
       .filter(item => item.words != name)
       .map(item => (item.picture(), item.words, item.spot))
     == alone.map(item => (item.picture(), item.words, item.spot))
+}
+
+// Two lists whose packs have the same file names, but give Ann and Ben each other's puzzles.
+const ann_first = "out --class a/7b.txt -n 3 -l easy"
+const ben_first = "out --class b/7b.txt -n 3 -l easy"
+
+fn with_two_lists(scene: fn()) {
+  files: List<(Str, [u8])> = [("a/7b.txt", "Ann\nBen\n"), ("b/7b.txt", "Ben\nAnn\n")]
+  scenarios.run(main, autostart: false, files: files, scene)
+}
+
+fn saved_pack() -> (Text?, Text?) {
+  (read_file("out/7b-3-pupils.html"), read_file("out/7b-3-teacher.html"))
+}
+
+test "no fault leaves a pupils' file beside another pack's answers" with scenarios {
+  set_time_limit(120s)
+  with_two_lists(() => {
+    expect run_command(ben_first).exit_code == 0
+    after = saved_pack()
+    expect run_command(ann_first).exit_code == 0
+    before = saved_pack()
+    expect before.0 != after.0 and before.1 != after.1
+
+    var exit_code = 0
+    simulate(() => { exit_code = run_command(ben_first).exit_code })
+    now = saved_pack()
+    expect now == after or (exit_code != 0 and (now == before or now.0 is none))
+    expect now.1 == before.1 or now.1 == after.1
+  })
+}
+
+test "no fault spoils a pack that's made again from the same list" with scenarios {
+  set_time_limit(120s)
+  with_two_lists(() => {
+    expect run_command(ann_first).exit_code == 0
+    scenarios.check_all_or_nothing(ann_first)
+  })
+}
+
+test "two runs at the same time don't mix their packs" with scenarios {
+  set_time_limit(120s)
+  with_two_lists(() => scenarios.check_concurrent(ann_first, ben_first))
+}
+
+test "a pack that can't be saved is reported, and nothing is called saved" with scenarios {
+  name = each("7b-3-pupils.html", "7b-3-teacher.html")
+  with_two_lists(() => {
+    write_file("out/{name}/notes", "")  // A folder takes its name.
+    outcome = run_command(ann_first)
+    expect (outcome.exit_code, outcome.stdout) == (1, "")
+    expect outcome.stderr.starts_with("flock: \"out/{name}\": ")
+  })
 }

@@ -1,5 +1,8 @@
-// Binds a pack's pages into two files that a browser prints in one go.
+// Binds a pack's pages into two files that a browser prints in one go, and saves them.
+import io
 import markup
+import tasks
+import unix { FileControl }
 import ./key_sheet
 import ./pack { Pack }
 import ./puzzle_sheet
@@ -14,7 +17,7 @@ const print_style: Html = """
   </style>
   """
 
-pub fn for_pupils(pack: Pack) -> Text {
+fn for_pupils(pack: Pack) -> Text {
   var pages = List<Html>()
   for given in pack.assignments {
     (puzzle, pupil) = (given.puzzle, given.pupil)
@@ -26,7 +29,7 @@ pub fn for_pupils(pack: Pack) -> Text {
   document("Where Did the Flock Land?", pages)
 }
 
-pub fn for_teacher(pack: Pack) -> Text {
+fn for_teacher(pack: Pack) -> Text {
   var pages = List<Html>()
   for given in pack.assignments {
     pages.push(key_sheet.draw(given.puzzle, given.number, given.pupil.level, given.pupil.name))
@@ -46,4 +49,33 @@ fn document(title: Str, pages: [Html]) -> Text {
 
     """
   html.xml()
+}
+
+// A list that's been edited makes another pack with the same file names. The old pupils' file goes
+// first and the new one comes last, so that it's never beside the wrong answers if the run stops.
+pub fn save(pack: Pack, folder: Path, pupils_name: Str, teacher_name: Str) {
+  (pupils_html, teacher_html) = (for_pupils(pack), for_teacher(pack))
+  pupils_path: Path = "{folder}/{pupils_name}"
+  io.make_folders(folder)
+  _lock = lock_quietly(folder)
+  is_stale = (io.read(pupils_path) != pupils_html.bytes) catch io.Error { reason: :missing, .. } {
+    false
+  }
+
+  if is_stale { io.remove(pupils_path) }
+  io.save("{folder}/{teacher_name}", teacher_html)
+  io.save(pupils_path, pupils_html)
+}
+
+// Takes turns with other runs, until the result is dropped. io.lock would do, but it logs a long
+// wait, and standard error is only for a run that fails.
+fn lock_quietly(path: Path) -> io.Folder {
+  folder = io.Folder.open_to_edit(path)
+  loop {
+    match FileControl.flock(folder.handle, :exclusive) {
+      :done | :failed(:unsupported) => return folder  // A disk without locks can still hold a pack.
+      :failed(:busy) => if tasks.sleep(50ms) is not :woke { fail io.error(path, :canceled) }
+      :failed(reason) => fail io.error(path, reason)
+    }
+  }
 }
