@@ -64,7 +64,7 @@ pub fn draw(puzzle: Puzzle, number: u32, level: Level, pupil: Str? = none) -> Ht
   land = puzzle.land
   names = story.place_names(land, number)
   stages = List.filled_by(puzzle.entries.size, index => stage_after(puzzle, index))
-  place = names.get(puzzle.landing.square) else panic("the flock lands at a named landmark")
+  place = story.landing_name(puzzle, number)
   answer = "The flock landed in square {puzzle.landing.square.reference()}, at {place}. "
     + "It set out from {position_words(puzzle.start)}."
 

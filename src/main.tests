@@ -328,9 +328,12 @@ test "what the teacher has under each name is right for the sheet with that name
     expect run_command("out --class 7b.txt -n 50").exit_code == 0
     pupils = saved_pages("out/7b-50-pupils.html")
     teacher = saved_pages("out/7b-50-teacher.html")
-    expect (pupils.size, teacher.size) == (4, 4)
+    expect (pupils.size, teacher.size) == (4, 5)
+    answers = paper.table_under(answer_titles, paper.read(teacher[0]))
+    expect answers.size == 4
+    for svg in pupils + teacher { expect ink.faint_words(paper.read(svg)) == [] }
     for index, (name, number, level) in class {
-      (sheet, key) = (pupils[index], teacher[index])
+      (sheet, key) = (pupils[index], teacher[1 + index])
       for svg in [sheet, key] {
         words = paper.texts(paper.read(svg)).map(text => text.words)
         expect words.has(name) and words.has("Puzzle {number}, {level}")
@@ -338,8 +341,21 @@ test "what the teacher has under each name is right for the sheet with that name
 
       expect_same_puzzle_as_alone(paper.read(sheet), name, number, level)
       expect_pupil_agrees_with_key(sheet, key)
+      expect answers[index][..3] == [name, "{number}", level]
+      expect answers[index][3..] == pupils_answer(paper.read(sheet))
     }
   })
+}
+
+const answer_titles: List<Text> = [
+  "Name", "Number", "Level", "Landed in", "Place", "Start", "Heading",
+]
+
+fn pupils_answer(sheet: [Item]) -> List<Text> {
+  map = pupil.read_map(sheet)
+  journeys = pupil.solve(map.pictures(), pupil.read_diary(sheet))
+  (start, end) = (journeys.keys()[0], journeys.values()[0])
+  [map.reference(end), map.words_in(end.square())[0], map.reference(start), start.facing()]
 }
 
 // The pupil's name is all that a pack adds to the sheet.

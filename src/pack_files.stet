@@ -3,6 +3,7 @@ import io
 import markup
 import tasks
 import unix { FileControl }
+import ./answer_sheet
 import ./key_sheet
 import ./pack { Pack }
 import ./puzzle_sheet
@@ -30,7 +31,7 @@ fn for_pupils(pack: Pack) -> Text {
 }
 
 fn for_teacher(pack: Pack) -> Text {
-  var pages = List<Html>()
+  var pages: List<Html> = [answer_sheet.draw(pack)]
   for given in pack.assignments {
     pages.push(key_sheet.draw(given.puzzle, given.number, given.pupil.level, given.pupil.name))
   }

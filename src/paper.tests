@@ -147,3 +147,15 @@ pub fn Item.gray_of(self, part: Str) -> F64? {
 pub fn pages(html: Str) -> List<Text> {
   html.split_text("<svg").list()[1..].map(rest => "<svg{rest.cut_text("</svg>").0}</svg>")
 }
+
+// The words in each row of a table, from the top down. Each goes under the nearest of the titles,
+// so a row has one text for each title, which is empty for an empty cell.
+pub fn table_under(titles: [Text], sheet: [Item]) -> List<List<Text>> {
+  headings = texts(sheet).filter(text => titles.has(text.words))
+  groups(sheet, "row").sorted_by(row => row[0].spot.y).map(row => titles.map(title => {
+    texts(row)
+      .filter(text => nearest(headings, text.spot).words == title)
+      .map(text => text.words)
+      .join(" ")
+  }))
+}

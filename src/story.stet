@@ -2,6 +2,7 @@
 import random
 import ./countryside { Countryside, Kind }
 import ./grid { Square }
+import ./puzzle { Puzzle }
 
 // These are short enough for any name to fit across one square.
 table stems(kind: Kind) -> Str {
@@ -31,6 +32,11 @@ pub fn place_names(land: Countryside, number: u32) -> Map<Square, Text> {
   }
 
   names
+}
+
+pub fn landing_name(puzzle: Puzzle, number: u32) -> Text {
+  names = place_names(puzzle.land, number)
+  names.get(puzzle.landing.square) else panic("the flock lands at a named landmark")
 }
 
 const weather: List<Text> = [
