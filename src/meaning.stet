@@ -4,6 +4,7 @@
 import ./countryside { Countryside, Terrain }
 import ./diary { Description, Entry, Leg, Place, Sighting }
 import ./grid { Point, Position, Side, Square }
+import ./working { Failure, Mismatch }
 
 pub spec fn is_on_map(square: Square, size: Int) -> Bool {
   square.column < size and square.row < size
@@ -81,4 +82,39 @@ pub spec fn sees(pilot: Position, sighting: Sighting, land: Countryside) -> Bool
 pub spec fn entry_leads(entry: Entry, land: Countryside, from: Position, to: Position) -> Bool {
   arrives = if entry.leg is some(leg) { leg_reaches(leg, from, to, land.size) } else { to == from }
   arrives and every sighting in entry.sightings { sees(to, sighting, land) }
+}
+
+// What a pilot really finds when she looks where the sighting says.
+pub spec fn notices(
+  pilot: Position,
+  found: Mismatch,
+  sighting: Sighting,
+  land: Countryside,
+) -> Bool {
+  match found {
+    :past_edge => sighting is :ground(place, _)
+      and every square: Square { not is_at_place(square, place, pilot, land.size) }
+    :saw(terrain) =>
+      sighting is :ground(place, _) and sees(pilot, :ground(place, :exactly(terrain)), land)
+    :was_facing(heading) => sighting is :compass(_) and pilot.heading == heading
+  }
+}
+
+// Whether this is a true reason that the entry doesn't fit a plane that was at `from`.
+pub spec fn explains(failure: Failure, entry: Entry, land: Countryside, from: Position) -> Bool {
+  match failure {
+    :off_map => entry.leg is some(leg)
+      and every to: Position { not leg_reaches(leg, from, to, land.size) }
+    :wrong_view(at, found) => {
+      arrives = if entry.leg is some(leg) {
+        leg_reaches(leg, from, at, land.size)
+      } else {
+        at == from
+      }
+
+      arrives and any sighting in entry.sightings {
+        not sees(at, sighting, land) and notices(at, found, sighting, land)
+      }
+    }
+  }
 }
