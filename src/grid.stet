@@ -93,6 +93,11 @@ pub fn column_letter(column: Coordinate) -> Text { "{Char('A' + u8(column))}" }
 // Such as "C4".
 pub fn Square.reference(self) -> Text { "{column_letter(@column)}{@row + 1}" }
 
+// Such as "C4(S)".
+pub fn Position.reference(self) -> Text {
+  "{@square.reference()}({@heading.name.first_bytes(1).upper_ascii()})"
+}
+
 pub fn squares(size: MapSize) -> List<Square> {
   claim every square: Square { result.has(square) == square.is_within(size) }
   claim result.all_distinct(square => square)

@@ -270,10 +270,6 @@ fn arrows(marks: [(Mark, Position)], size: MapSize) -> List<Html> {
 // Names each candidate by its start, as a pupil would have listed it.
 fn ruled_out_words(ruled_out: [Candidate]) -> Text {
   if ruled_out.is_empty() { return "" }
-  starts = ruled_out.map(candidate => {
-    initial = candidate.start.heading.name.first_bytes(1).upper_ascii()
-    "{candidate.start.square.reference()}({initial})"
-  })
-
+  starts = ruled_out.map(candidate => candidate.start.reference())
   "Starts ruled out: {starts.join(", ")}"
 }

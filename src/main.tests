@@ -4,6 +4,7 @@ import server/scenarios { CommandResult, read_file, run_command, write_file }
 import ./ink
 import ./paper { Item }
 import ./pupil { Arrow, Chart }
+import ./working_sheet
 
 fn with_tool(scene: fn()) {
   scenarios.run(main, autostart: false, files: [("notes", "")], scene)
@@ -328,19 +329,22 @@ test "what the teacher has under each name is right for the sheet with that name
     expect run_command("out --class 7b.txt -n 50").exit_code == 0
     pupils = saved_pages("out/7b-50-pupils.html")
     teacher = saved_pages("out/7b-50-teacher.html")
-    expect (pupils.size, teacher.size) == (4, 5)
+    expect (pupils.size, teacher.size) == (8, 9)
     answers = paper.table_under(answer_titles, paper.read(teacher[0]))
     expect answers.size == 4
     for svg in pupils + teacher { expect ink.faint_words(paper.read(svg)) == [] }
     for index, (name, number, level) in class {
-      (sheet, key) = (pupils[index], teacher[1 + index])
-      for svg in [sheet, key] {
+      (sheet, key) = (pupils[2 * index], teacher[2 * index + 1])
+      (empty, filled) = (pupils[2 * index + 1], teacher[2 * index + 2])
+      for svg in [sheet, empty, key, filled] {
         words = paper.texts(paper.read(svg)).map(text => text.words)
         expect words.has(name) and words.has("Puzzle {number}, {level}")
       }
 
       expect_same_puzzle_as_alone(paper.read(sheet), name, number, level)
       expect_pupil_agrees_with_key(sheet, key)
+      expect_empty_table(paper.read(sheet), paper.read(empty))
+      expect_filled_table(paper.read(sheet), paper.read(filled))
       expect answers[index][..3] == [name, "{number}", level]
       expect answers[index][3..] == pupils_answer(paper.read(sheet))
     }
@@ -356,6 +360,33 @@ fn pupils_answer(sheet: [Item]) -> List<Text> {
   journeys = pupil.solve(map.pictures(), pupil.read_diary(sheet))
   (start, end) = (journeys.keys()[0], journeys.values()[0])
   [map.reference(end), map.words_in(end.square())[0], map.reference(start), start.facing()]
+}
+
+fn working_titles(sheet: [Item]) -> List<Text> {
+  List.filled_by(pupil.read_diary(sheet).size, index => "Entry {index + 1}")
+    + ["Why this start failed"]
+}
+
+fn expect_empty_table(sheet: [Item], empty: [Item]) {
+  (titles, starts) = (working_titles(sheet), pupil.fill_table(sheet).size)
+  expect empty.any(text => text.words == "{starts} starts fit entry 1.")
+  expect titles.all(title => empty.any(text => text.words == title))
+  rows = paper.groups(empty, "row")
+  expect rows.size == starts
+  expect rows.all(row => row.size == titles.size and row.all(item => item.get("fill") == "none"))
+}
+
+fn expect_filled_table(sheet: [Item], filled: [Item]) {
+  expect paper.table_under(working_titles(sheet), filled) == pupil.fill_table(sheet)
+}
+
+test "a pupil fills in the table just as the teacher's copy has it" (number: u32, level: Level) {
+  set_time_limit(120s)  // An unlucky number needs many maps at the hard level.
+  puzzle = maker.make(number, level)
+  expect_filled_table(
+    paper.read(puzzle_sheet.draw(puzzle.land, puzzle.entries, number, level).xml()),
+    paper.read(working_sheet.filled(puzzle, number, level, "Ann").xml()),
+  )
 }
 
 // The pupil's name is all that a pack adds to the sheet.

@@ -7,6 +7,8 @@ import ./answer_sheet
 import ./key_sheet
 import ./pack { Pack }
 import ./puzzle_sheet
+import ./working
+import ./working_sheet
 
 // Each SVG is a whole A4 page, so any margin or gap would spill onto another.
 const print_style: Html = """
@@ -21,10 +23,10 @@ const print_style: Html = """
 fn for_pupils(pack: Pack) -> Text {
   var pages = List<Html>()
   for given in pack.assignments {
-    (puzzle, pupil) = (given.puzzle, given.pupil)
-    pages.push(
-      puzzle_sheet.draw(puzzle.land, puzzle.entries, given.number, pupil.level, pupil.name)
-    )
+    (land, entries, pupil) = (given.puzzle.land, given.puzzle.entries, given.pupil)
+    starts = working.starts(land, entries).size
+    pages.push(puzzle_sheet.draw(land, entries, given.number, pupil.level, pupil.name))
+    pages.push(working_sheet.empty(starts, entries.size, given.number, pupil.level, pupil.name))
   }
 
   document("Where Did the Flock Land?", pages)
@@ -33,7 +35,9 @@ fn for_pupils(pack: Pack) -> Text {
 fn for_teacher(pack: Pack) -> Text {
   var pages: List<Html> = [answer_sheet.draw(pack)]
   for given in pack.assignments {
-    pages.push(key_sheet.draw(given.puzzle, given.number, given.pupil.level, given.pupil.name))
+    pupil = given.pupil
+    pages.push(key_sheet.draw(given.puzzle, given.number, pupil.level, pupil.name))
+    pages.push(working_sheet.filled(given.puzzle, given.number, pupil.level, pupil.name))
   }
 
   document("Where the Flock Landed: for the Teacher", pages)

@@ -199,3 +199,59 @@ pub fn solve(pictures: Map<(Int, Int), Text>, diary: [Text]) -> Map<Arrow, Arrow
 
   journeys
 }
+
+// The table of starts as the pupil would fill it in, with a cross where each fails.
+pub fn fill_table(sheet: [Item]) -> List<List<Text>> {
+  (map, diary) = (read_map(sheet), read_diary(sheet))
+  solve(map.pictures(), diary[..1])
+    .keys()
+    .sorted_by(
+      start => (start.x, -start.y, "north east south west".cut_text(start.facing()).0.size)
+    )
+    .map(start => {
+      var cells = List<Text>()
+      reason = fill_row(edit cells, map, diary, start)
+      cells.grow_to(diary.size, "")
+      cells + [reason]
+    })
+}
+
+// Returns what goes in the last column.
+fn fill_row(edit cells: List<Text>, map: Chart, diary: [Text], start: Arrow) -> Text {
+  pictures = map.pictures()
+  var plane = start
+  for line in diary {
+    for sentence in line.trim_suffix(".").split_text(". ") {
+      plane = follow_sentence(pictures, plane, sentence) else {
+        cells.push(if sentence.starts_with("We ") { "×" } else { "{map.position(plane)} ×" })
+        return why_untrue(pictures, plane, sentence)
+      }
+    }
+
+    cells.push(map.position(plane))
+  }
+
+  "landed at {map.words_in(plane.square())[0]}"
+}
+
+fn Chart.position(self, plane: Arrow) -> Text {
+  "{@reference(plane)}({plane.facing()[..1].upper_ascii()})"
+}
+
+const legend: List<Text> = [
+  "open fields",
+  "a pine wood",
+  "an oak wood",
+  "a lake with an island",
+  "a lake with a boat",
+  "a village with a church",
+  "a village with a windmill",
+]
+
+fn why_untrue(pictures: Map<(Int, Int), Text>, plane: Arrow, sentence: Str) -> Text {
+  if sentence.starts_with("We ") { return "flew off the map" }
+  if sentence.starts_with("My compass") { return "was facing {plane.facing()}" }
+  place = sentence.replace(" were ", " was ").cut_text(" was ").0
+  picture = pictures.get(looked_at(plane, place).square()) else return "looked past the edge"
+  "saw {legend.filter(words => looks_like(picture, words)).join(" or ")}"
+}
