@@ -1,0 +1,42 @@
+#!/bin/sh
+# Makes the largest packs with the built program, $PROGRAM, in an empty folder.
+set -eu
+
+seq -f 'Pupil %g' 36 > full.txt
+
+# A full class has 36 different answers in just two files, even on a map of only 36 squares.
+for level in easy hard; do
+  "$PROGRAM" "$level" --class full.txt --number 1 --level "$level" > "printed_$level"
+  test "$(ls -A "$level" | tr '\n' ' ')" = 'full-1-pupils.html full-1-teacher.html '
+  test "$(grep -c '</svg>' "$level/full-1-pupils.html")" = 72
+  test "$(grep -c '</svg>' "$level/full-1-teacher.html")" = 73
+  test "$(grep -o 'landed in square [^,]*' "$level/full-1-teacher.html" | sort -u | wc -l)" -eq 36
+done
+
+pupil=0
+for number in 1 2 3 4 5 6 8 10 11 12 13 14 15 16 17 19 21 24 25 26 27 29 34 35 36 40 46 49 52 54 \
+    56 61 73 79 98 105; do
+  pupil=$((pupil + 1))
+  echo "Pupil $pupil: puzzle $number, easy"
+done > expected
+echo 'Saved full-1-pupils.html and full-1-teacher.html.' >> expected
+diff expected printed_easy
+
+# A pack that was picked at random can be made again from its first number.
+printf 'Ann\nBen: easy\n' > pair.txt
+"$PROGRAM" random --class pair.txt > printed
+number=$(sed -n 's/^Ann: puzzle \([0-9]*\), medium$/\1/p' printed)
+"$PROGRAM" remade --class pair.txt --number "$number" | diff printed -
+diff -r random remade
+
+# A list that's refused doesn't even leave a folder.
+expect_refusal() {
+  code=0
+  "$PROGRAM" refused --class "$1" 2> error || code=$?
+  test "$code" = "$2"
+  test ! -e refused
+}
+
+seq -f 'Pupil %g' 37 > crowd.txt
+expect_refusal crowd.txt 2
+expect_refusal missing.txt 1
