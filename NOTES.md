@@ -40,6 +40,7 @@
   one and a half squares a leg.
 - After the take-off, entries use the compass and the pilot's sides by turns, and no description is
   used twice. Only the last entry leaves a single candidate.
+- On the key's big map, the route and its marks run through the top left corner of each square.
 - A class list is UTF-8. Any other encoding counts as unreadable.
 - A name's 40 characters are counted as a reader would, so a letter with its accents is one. Names
   that differ at all, even just in letter case, aren't repeats.

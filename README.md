@@ -27,6 +27,30 @@ out `--number` for one at random. The exit code is 1 if a file can't be saved, a
 | `medium` (the default) | 8 × 8 | 6 | 9 to 14 | 8 |
 | `hard` | 10 × 10 | 8 | 16 to 24 | 8 |
 
+## Making a pack for a class
+List up to 36 pupils in a UTF-8 text file, one on each line. A name may have up to 40 characters, and
+can't be repeated. To give a pupil a level other than `--level`, put it after a colon.
+
+    $ cat 7b.txt
+    Ann Lee: hard
+    Ben
+    Cara: easy
+    $ tmp/main sheets --class 7b.txt --number 50
+    Ann Lee: puzzle 50, hard
+    Ben: puzzle 51, medium
+    Cara: puzzle 54, easy
+    Saved 7b-50-pupils.html and 7b-50-teacher.html.
+
+The numbers count up from `--number`, or from a random one, and skip any puzzle that lands in the
+same square as an earlier pupil's. So a copied answer is always wrong.
+
+Open each file in a browser, and print it on A4. The **pupils' file** has each pupil's puzzle, and
+then an empty table for their working. The **teacher's file** has a page of everyone's answers, and
+then each pupil's key and their table filled in.
+
+A pack replaces any with the same file names, even if the list has changed. The exit code is 2 for a
+mistake in the list, whose line is named, and 1 if the list can't be read. Neither saves anything.
+
 ## How far you can trust it
 **Proved,** for every map and diary:
 - Whichever way the plane points, its left is a quarter turn anticlockwise, and its right is a
@@ -42,10 +66,19 @@ out `--number` for one at random. The exit code is 1 if a file can't be saved, a
   them show those positions as fitting, and no others. Drawing them is only tested.
 - Making an entry vaguer changes it, and never rules out a position that fitted it. A vaguer
   description fits more kinds of square. A rewritten first entry is still true of the real start.
-- Apart from help with the options, one function does all the printing to standard output. It's given
-  only the diary and the two files' names, which hold just the number and the level. The program
-  reports nothing of its own on standard error unless it fails. The words that are printed, and
-  which sheet goes in which file, are only tested.
+- No two pupils in a pack have the same landing square. Each pupil that was read from the list has,
+  in order, the puzzle that their number and level make, and the first has the first number. That no
+  number is skipped needlessly, and putting the right name on each page, are only tested.
+- A list that's accepted has 1 to 36 pupils, with no name repeated. The rest of reading it, and that
+  a good list is accepted, are only tested.
+- The filled-in table has one row for each start that fits the first entry, and no other. A row has
+  the right position for each entry that fits, and a true reason why the next doesn't. The rows'
+  order, wording and drawing are only tested.
+- Apart from help with the options, two functions do all the printing to standard output. One is
+  given only the diary and the two files' names, which hold just the number and the level. The other
+  is given only each pupil's name, level and number, and the pack's file names. The program reports
+  nothing of its own on standard error unless it fails. The words that are printed, that a pack is
+  named after its list, and which sheet goes in which file, are only tested.
 
 **Checked for each puzzle as it's made,** by a check that's proved to let no exception through, and
 to refuse no fair diary. If it failed, the program would stop without saving.
@@ -56,21 +89,28 @@ to refuse no fair diary. If it failed, the program would stop without saving.
 **Only tested:**
 - All the wording and drawing. A separate solver (src/pupil.tests) reads just the puzzle's SVG,
   English and all, by where things are on the page. It has to agree with the key's answer, route and
-  worked diary, and with its candidates after every entry.
+  worked diary, and with its candidates after every entry. In a pack, it has to agree with the answer,
+  key and table that bear the same name as the sheet.
 - What the sheet teaches: the compass rose, the little plane's left and right, the legend and the
   rules.
 - Words and arrows stand out from what's painted under or over them, and the key's three
   kinds of arrow differ in gray. Each is judged at one spot, without the landmarks' pictures.
-- Chromium prints each sheet on one page. That's slow/print.sh, which the gate doesn't run.
-- A kill, a power cut or a failing disk doesn't spoil the files of a puzzle that's being made again.
+- The key's big map shows the start's heading, and nothing solid covers the middle of a picture.
+- Chromium prints each sheet on one page, and a full class's files on 72 and 73. That's
+  slow/print.sh, which the gate doesn't run.
+- A kill, a power cut or a failing disk doesn't spoil the files of a puzzle or a pack that's being
+  made again. Neither they nor a second run leave a pupils' file beside another pack's answers, though
+  two runs only take turns on a disk that has locks.
 - The same number and level make the same puzzle after an update. Three whole puzzles, and the
   diaries of 350, are compared with the first version's.
 - A first entry that gives the position away is rewritten, and not just dropped.
 - Nothing on the pupil's sheet but the diary's lines depends on the flight, and they name no place.
+  The working page counts the starts, but names no square of the map.
 - Every entry rules something out, every diary practices left, right and the compass, and the levels
   are as listed above.
 - A puzzle is found at all. The program tries new maps until one works, which for a hard puzzle
-  usually takes under a second.
+  usually takes under a second. A pack of 36 hard puzzles takes about ten seconds.
 
 **Only checked by eye:** that each picture looks like its name, that the plane and the arrows point
-forward, and that the sheets are easy to read. A test fails if a picture or an arrow is redrawn.
+forward, that long names overlap nothing, and that the sheets are easy to read. A test fails if a
+picture or an arrow is redrawn.
