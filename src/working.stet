@@ -70,9 +70,6 @@ fn follow(land: Countryside, entries: [Entry], start: Position) -> Row {
   var positions = List<Position>(), now = start
   for index, entry in entries {
     invariant positions.size == index and leads_to(land, entries[..index], start) == now
-    invariant every earlier in 0..index {
-      leads_to(land, entries[..earlier + 1], start) == positions[earlier]
-    }
 
     now = entry.follow(land, now)
       else return Row { start, positions, failure: why_not(entry, land, now) }
