@@ -1,8 +1,12 @@
 # Notes
 
 ## Open questions
-- **Can a pupil's name have a colon in it?** Taken to be no. The name ends at the line's first colon,
-  so `Ann: easy: hard` and a bare `Ann:` are both refused as unknown levels.
+- **What if two lines give puzzles that land in the same square?** Rules 13 and 16 can't both be kept,
+  so the list is refused (exit 2). The message names both lines, but not the square. Lines that were
+  pasted from one pack never clash, unless their numbers or levels are edited.
+- **What if a pupil without a number would land where a later line's given puzzle does?** Counting
+  just as before would break rule 13, so that number is skipped too. This goes for the first pupil as
+  well, who then doesn't get `--number` itself. The files are named from the number that they do get.
 
 ## Rules that must always hold
 1. Exactly one starting square and heading fit the whole diary.
@@ -24,6 +28,8 @@
 14. The answer, key and table under a pupil's name are right for the sheet that bears that name. So a
     pupils' file is never left beside another pack's teacher's file.
 15. The pupils' file gives away no start and no landing place, not even as an example.
+16. In any pack that's saved, a pupil whose line gives a puzzle has that very puzzle.
+17. A list without puzzle numbers makes the same pack as it did before lines could give them.
 
 ## Other rules
 - In each entry the plane turns or keeps straight on, then flies one to three squares along a row or
@@ -44,7 +50,14 @@
 - A class list is UTF-8. Any other encoding counts as unreadable.
 - A name's 40 characters are counted as a reader would, so a letter with its accents is one. Names
   that differ at all, even just in letter case, aren't repeats.
-- Tabs and no-break spaces around a name or a level are ignored, like other spaces.
+- A name can't hold a colon. It ends at the line's first one, so `Ann:` and `Ann: easy: hard` are
+  refused. A line with no colon is all name, even `Ann puzzle 50, hard`.
+- Tabs and no-break spaces around a name, a number or a level are ignored, like other spaces.
+- A puzzle's number may have leading zeros, and needs no space before it, as in `puzzle050,hard`.
+- A mistake after the colon is taken for a bad puzzle if it has the word "puzzle", a digit or a comma,
+  and otherwise for an unknown level.
+- Given puzzles are only compared once the whole list has been read, so any other bad line is named
+  before a clash.
 - A long name is squeezed to fit its place on the page, and never cut short.
 - On the screen, a control character in a name, other than a tab, is shown as U+FFFD.
 - Only the last extension is dropped from the list's name, so `7b.maps.txt` gives `7b.maps-…`.
