@@ -2,9 +2,9 @@ fn names(list: Str) -> List<Text> { parse(list, :easy).map(pupil => pupil.name) 
 
 test "a pupil has their own level, in any letter case, or else the usual one" {
   expect parse("Ann Lee: hard\nBen\nCara:eAsY\n", :medium) == [
-    Pupil { name: "Ann Lee", level: :hard },
-    Pupil { name: "Ben", level: :medium },
-    Pupil { name: "Cara", level: :easy },
+    Pupil { line_number: 1, name: "Ann Lee", level: :hard },
+    Pupil { line_number: 2, name: "Ben", level: :medium },
+    Pupil { line_number: 3, name: "Cara", level: :easy },
   ]
 }
 

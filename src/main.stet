@@ -42,8 +42,9 @@ claim before print_diary(entries, sheet, key) {
 
 // For a class, it's each pupil and their number, and the files' names hold no answer either.
 claim before print_class(numbers, pupils_name, teacher_name) {
-  any Pack.new(_, first) returned made {
+  any Pack.new(_, _) returned made {
     numbers == made.assignments.map(given => (given.pupil, given.number))
+      and numbers.first() is some((_, first))
       and any file_stem(_) returned stem {
         pupils_name == "{stem}-{first}-pupils.html"
           and teacher_name == "{stem}-{first}-teacher.html"
@@ -86,9 +87,10 @@ fn print_diary(entries: [Entry], sheet_name: Str, key_name: Str) {
   Console.print("Saved {sheet_name} and {key_name}.")
 }
 
-fn make_pack(folder: Path, list: cli.File, first_number: u32, usual_level: Level) {
-  pack = Pack(class_list.parse(io.read_text(list.path()), usual_level), first_number)
+fn make_pack(folder: Path, list: cli.File, count_from: u32, usual_level: Level) {
+  pack = Pack(class_list.parse(io.read_text(list.path()), usual_level), count_from)
 
+  first_number = pack.assignments[0].number
   stem = file_stem(list.setting().path_text())
   pupils_name = "{stem}-{first_number}-pupils.html"
   teacher_name = "{stem}-{first_number}-teacher.html"

@@ -1,7 +1,16 @@
 import ./level { Level }
 
 fn numbers(levels: [Level], first_number: u32) -> List<u32> {
-  pupils = levels.map(level => Pupil { name: "Ann", level })
+  mixed_numbers(levels.map(level => (none, level)), first_number)
+}
+
+// Each line has a level, and may give a puzzle's number.
+fn mixed_numbers(lines: [(u32?, Level)], first_number: u32) -> List<u32> {
+  var pupils = List<Pupil>()
+  for index, (number, level) in lines {
+    pupils.push(Pupil { line_number: index + 1, name: "Ann", level, number })
+  }
+
   Pack(pupils, first_number).assignments.map(given => given.number)
 }
 
@@ -29,3 +38,56 @@ test "a number is skipped just when its landing square is taken" (first: u32, le
 
   expect numbers(levels, first) == expected
 }
+
+test "given numbers are kept in any order, and counting goes on from them" {
+  expect mixed_numbers([(50, :hard), (none, :easy), (2, :medium), (none, :easy)], 9)
+    == [50, 51, 2, 3]
+}
+
+test "one number at two levels is two puzzles" {
+  expect mixed_numbers([(50, :hard), (50, :easy)], 9) == [50, 50]
+}
+
+// Easy 5 and 7 land in D1. Hard 50, easy 52 and easy 53 land in D5.
+test "counting skips a puzzle or a square that's given further down" {
+  expect mixed_numbers([(4, :easy), (none, :easy), (5, :easy)], 9) == [4, 6, 5]
+  expect mixed_numbers([(51, :easy), (none, :easy), (50, :hard)], 9) == [51, 54, 50]
+  expect mixed_numbers([(none, :easy), (7, :easy)], 5) == [6, 7]
+}
+
+test "two given puzzles that land in one square are refused" {
+  again: (u32?, Level) = each((50, :hard), (52, :easy))
+  expect mixed_numbers([(4, :easy), (50, :hard), (none, :easy), again], 9) fails :same_landing(4, 2)
+}
+
+// The numbers are close together, so that counting often runs into the given ones.
+type Offset = u32 where it < 12
+
+test "a mixed list is numbered as a plain model says" (first: u32, offsets: [Offset?; 6]) {
+  set_time_limit(120s)
+  lines: List<(u32?, Level)> = offsets.map(offset => (offset.map(by => first +% by), :easy))
+  var taken = Map<Text, Int>()
+  for index, (given, _) in lines {
+    square = easy_square(given else continue)
+    if taken.get(square) is some(earlier) {
+      expect mixed_numbers(lines, first) fails :same_landing(line, earlier_line)
+        and (line, earlier_line) == (index + 1, earlier)
+      return
+    }
+
+    taken[square] = index + 1
+  }
+
+  var number = first, expected = List<u32>()
+  for index, (given, _) in lines {
+    number = given else number
+    while given is none and taken.has(easy_square(number)) { number = number +% 1 }
+    taken[easy_square(number)] = index + 1
+    expected.push(number)
+    number = number +% 1
+  }
+
+  expect mixed_numbers(lines, first) == expected
+}
+
+fn easy_square(number: u32) -> Text { maker.make(number, :easy).landing.square.reference() }
