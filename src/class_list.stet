@@ -1,4 +1,5 @@
-// Reads a class list, which has a line such as "Ann Lee" or "Ann Lee: hard" for each pupil.
+// Reads a class list, which has a line for each pupil, such as "Ann Lee", "Ann Lee: hard" or
+// "Ann Lee: puzzle 50, hard".
 import unicode
 import ./level { Level }
 
@@ -15,6 +16,7 @@ pub data Pupil {
 
 pub table Mistake | message: LogLine {
   unknown_level   | "the level after the colon has to be easy, medium or hard"
+  bad_puzzle      | "write a puzzle as in \"Ann Lee: puzzle 50, hard\", with a number from 0 to 4294967295 and then easy, medium or hard"
   empty_name      | "the name is missing"
   long_name       | "the name is over {max_name_length} characters long"
   repeated_name   | "an earlier pupil has the same name"
@@ -63,7 +65,23 @@ fn next_pupil(line: Str, line_number: Int, usual_level: Level, earlier: [Pupil])
   if earlier.any(pupil => pupil.name == name) { fail Mistake.repeated_name }
   if earlier.size >= max_pupils { fail Mistake.too_many_pupils }
 
-  word = after_colon else return Pupil { line_number, name, level: usual_level }
-  level = Level.from_name(unicode.trim(word).lower_ascii()) else fail Mistake.unknown_level
-  Pupil { line_number, name, level }
+  written = after_colon else return Pupil { line_number, name, level: usual_level }
+  words = unicode.trim(written).lower_ascii()
+  if Level.from_name(words) is some(level) { return Pupil { line_number, name, level } }
+  if not looks_like_puzzle(words) { fail Mistake.unknown_level }
+  (number, level) = parse_puzzle(words) else fail Mistake.bad_puzzle
+  Pupil { line_number, name, level, number }
+}
+
+// A near miss counts too, such as "50, hard", so that its message shows the right form.
+fn looks_like_puzzle(words: Str) -> Bool {
+  words.contains("puzzle") or words.bytes.any(byte => byte.is_digit() or byte == ',')
+}
+
+// Reads "puzzle 50, hard".
+fn parse_puzzle(words: Str) -> (u32, Level)? {
+  (digits, level_name) = (try words.strip_prefix("puzzle")).cut(',')
+  number = try u32.of(try unicode.trim(digits).parse_digits(10))
+  level = try Level.from_name(unicode.trim(try level_name))
+  (number, level)
 }

@@ -23,9 +23,62 @@ test "the first bad line is named, counting blank ones" {
   expect names("\u{feff}\r\n : easy\r\nBen: hrad") fails :bad_line(2, :empty_name)
 }
 
-test "all that follows the first colon has to be a level" {
+test "all that follows the first colon has to be a level, if it isn't a puzzle" {
   expect names(each("Ann:", "Ann: easy: hard", "Ann: very hard")) fails :bad_line(1, :unknown_level)
 }
+
+test "a line may give a puzzle, in any letter case and with any spacing" {
+  words =
+    each(" puzzle 50, hard", "  PUZZLE  50 ,Hard ", "Puzzle\t50\u{a0},\u{a0}hard", "puzzle050,hard")
+  expect parse("\nLee, Ann 2:{words}", :easy)
+    == [Pupil { line_number: 2, name: "Lee, Ann 2", level: :hard, number: 50 }]
+}
+
+test "any number and level are read back" (number: u32, level: Level, usual_level: Level) {
+  expect parse("Ann: puzzle {number}, {level.name}", usual_level)
+    == [Pupil { line_number: 1, name: "Ann", level, number }]
+}
+
+test "a puzzle's number is just digits, and at most 4294967295" {
+  digits = each(
+    "",
+    "-1",
+    "-0",
+    "+5",
+    "5.0",
+    "5 0",
+    "1,000",
+    "1_000",
+    "0x10",
+    "fifty",
+    "５",
+    "4294967296",
+    "18446744073709551621",
+  )
+  expect names("Ann: puzzle {digits}, hard") fails :bad_line(1, :bad_puzzle)
+}
+
+test "a puzzle needs its word, its number, a comma and its level, and nothing more" {
+  words = each(
+    "puzzle",
+    "puzzle 50",
+    "puzzle 50,",
+    "puzzle 50 hard",
+    "puzzle hard",
+    "50",
+    "50, hard",
+    "puzle 50, hard",
+    "puzle fifty, hard",
+    "puzzle 50, hrad",
+    "hard, puzzle 50",
+    "puzzle 50, hard.",
+    "puzzle 50, hard, easy",
+    "hard: puzzle 50, hard",
+  )
+  expect names("Ann: {words}") fails :bad_line(1, :bad_puzzle)
+}
+
+expect names("Ann puzzle 50, hard") == ["Ann puzzle 50, hard"]
 
 test "a name may have 40 characters, however many bytes or accents they take" {
   letter = each("W", "ë", "e\u{308}", "王")

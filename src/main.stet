@@ -14,6 +14,7 @@ import ./wording
 
 // Makes a map-reading puzzle, saves it and its key in FOLDER as SVG, and prints its diary.
 // With --class, saves a file of puzzles for the pupils and a file of answers for the teacher.
+// To let a pupil keep a puzzle, paste their printed line into the list: "Ann Lee: puzzle 50, hard".
 data Options {
   folder: cli.File,
   number: u32?,            // which puzzle to make, or one at random if it's left out

@@ -283,6 +283,116 @@ test "a pack prints who has which puzzle and the files' names, and nothing else"
   })
 }
 
+test "a pupil whose line gives a puzzle has it, whatever the options say" with scenarios {
+  (list, options, stdout) = each(
+    (
+      "Ann Lee: puzzle 50, hard\nCara: puzzle 54, easy\nDev: puzzle 55, medium\n",
+      "",
+      """
+        Ann Lee: puzzle 50, hard
+        Cara: puzzle 54, easy
+        Dev: puzzle 55, medium
+        Saved 7b-50-pupils.html and 7b-50-teacher.html.
+
+        """,
+    ),
+    (
+      """
+        Ann Lee: puzzle 50, hard
+        Ben: puzzle 51, medium
+        Cara: puzzle 54, easy
+        Dev: puzzle 55, medium
+        Eve
+        Finn: easy
+
+        """,
+      "",
+      """
+        Ann Lee: puzzle 50, hard
+        Ben: puzzle 51, medium
+        Cara: puzzle 54, easy
+        Dev: puzzle 55, medium
+        Eve: puzzle 56, medium
+        Finn: puzzle 57, easy
+        Saved 7b-50-pupils.html and 7b-50-teacher.html.
+
+        """,
+    ),
+    (
+      "Ann Lee\nBen: puzzle 50, hard\nCara\nDev: puzzle 2, medium\n",
+      " --number 4 --level easy",
+      """
+        Ann Lee: puzzle 4, easy
+        Ben: puzzle 50, hard
+        Cara: puzzle 51, easy
+        Dev: puzzle 2, medium
+        Saved 7b-4-pupils.html and 7b-4-teacher.html.
+
+        """,
+    ),
+    (
+      "  O'Neill, Zoë :  PUZZLE  4294967295 ,Medium \r\n\r\nŁukasz\r\n",
+      " --number 7 --level easy",
+      """
+        O'Neill, Zoë: puzzle 4294967295, medium
+        Łukasz: puzzle 0, easy
+        Saved 7b-4294967295-pupils.html and 7b-4294967295-teacher.html.
+
+        """,
+    ),
+    (
+      "New\nAnn: puzzle 7, easy\n",  // Easy 5 lands in the same square as easy 7.
+      " --number 5 --level easy",
+      """
+        New: puzzle 6, easy
+        Ann: puzzle 7, easy
+        Saved 7b-6-pupils.html and 7b-6-teacher.html.
+
+        """,
+    ),
+  )
+  with_tool(() => {
+    write_file("7b.txt", list)
+    expect run_command("out --class 7b.txt{options}") == CommandResult { stdout }
+  })
+}
+
+test "printed lines remake the same pack, and the others keep their pages if the list changes"
+    with scenarios {
+  with_tool(() => {
+    write_file("7b.txt", "O'Neill, Zoë: medium\nBen\nSam & Jo <pair>\nDev\n")
+    printed = run_command("old --class 7b.txt -n 4 -l easy").stdout
+    [zoe, _, sam, dev, _] = printed.lines() else panic("there isn't a line for each pupil")
+    write_file("7b.txt", printed.cut_text("Saved").0)
+    expect run_command("same --class 7b.txt -n 9 -l hard").stdout == printed
+    write_file("7b.txt", "{zoe}\nNew: easy\n{dev}\n{sam}\n")
+    expect run_command("new --class 7b.txt").exit_code == 0
+    for (file, first_page) in [("7b-4-pupils.html", 0), ("7b-4-teacher.html", 1)] {
+      expect read_file("same/{file}") == read_file("old/{file}")
+      before = saved_pages("old/{file}")[first_page..]
+      after = saved_pages("new/{file}")[first_page..]
+      expect after[..2] == before[..2] and after[4..] == before[6..] + before[4..6]
+    }
+  })
+}
+
+test "two given puzzles that land together are refused, without naming the square" with scenarios {
+  with_tool(() => {
+    write_file("7b.txt", "Ann: puzzle 1, easy\nBen: puzzle 50, hard\n\nCara: puzzle 52, easy\n")
+    expect_no_pack(
+      "7b.txt",
+      2,
+      "flock: line 4 of the class list: its puzzle lands in the same square as the one on line 2, so give one of them just a name, or a name and a level\n",
+    )
+  })
+}
+
+test "the help shows how to give a puzzle" with scenarios {
+  with_tool(() => {
+    expect run_command("--help").stdout.contains("Ann Lee: puzzle 50, hard")
+  })
+}
+
 expect ["a.b/7b", "./7b.maps.txt", "/.7b", "7b."].map(path => file_stem(path))
   == ["7b", "7b.maps", ".7b", "7b"]
 
@@ -293,6 +403,14 @@ test "a bad list is refused by its first bad line, and nothing is saved" with sc
   (list, words) = each(
     ("Ann\n\nBen: hrad\nAnn\n", "line 3 "),
     ("Ann: easy\nBen\nCara\n  Ann : hard\n", "line 4 "),
+    ("Ann Lee: puzzle 4294967295, easy\nBen: puzzle 4294967296, easy\n", "line 2 "),
+    ("Ann Lee: puzzle 50, hard\n\nBen: puzzle 51\n", "line 3 "),
+    (
+      "Ann Lee: puzzle 50, hard\nBen: puzzle 51, medium\nCara: easy\nAnn Lee: puzzle 2, easy\n",
+      "line 4 ",
+    ),
+    ("Ben: puzzle 1\n", "\"Ann Lee: puzzle 50, hard\""),
+    ("Ann: puzzle 1, easy\nSaved 7b-1-pupils.html and 7b-1-teacher.html.\n", "line 2 "),
     (crowd, "line 37 "),
     ("\n", "no pupils"),
   )
@@ -314,7 +432,10 @@ fn expect_no_pack(list: Str, exit_code: Int, words: Str) {
   outcome = run_command("out --class {list} -n 1")
   expect (outcome.exit_code, outcome.stdout) == (exit_code, "")
   expect outcome.stderr.starts_with("flock: ") and outcome.stderr.contains(words)
-  expect read_file("out/7b-1-pupils.html") is none and read_file("out/7b-1-teacher.html") is none
+  for first in [1, 50, 4294967295] {  // The lists' first numbers.
+    expect read_file("out/7b-{first}-pupils.html") is none
+    expect read_file("out/7b-{first}-teacher.html") is none
+  }
 }
 
 test "what the teacher has under each name is right for the sheet with that name" with scenarios {
