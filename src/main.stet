@@ -53,6 +53,17 @@ claim before print_class(numbers, pupils_name, teacher_name) {
   }
 }
 
+// A pack that's saved is for the list that was read, and has each puzzle that a line gives.
+claim before pack_files.save(saved, _, _, _) {
+  any class_list.parse(_, _) returned pupils {
+    saved.assignments.map(given => given.pupil) == pupils and every given in saved.assignments {
+      if given.pupil.number is some(number) {
+        given.number == number and given.puzzle == maker.make(number, given.pupil.level)
+      }
+    }
+  }
+}
+
 // Nor can the answer reach the class by standard error, which is only for a run that fails.
 claim never uses Log except [cli.read, cli.report, io.report]
 
