@@ -22,6 +22,23 @@ done > expected
 echo 'Saved full-1-pupils.html and full-1-teacher.html.' >> expected
 diff expected printed_easy
 
+# The printed lines make the same pack again, whatever the options say.
+mkdir pasted
+for level in easy hard; do
+  grep -v '^Saved ' "printed_$level" > pasted/full.txt
+  "$PROGRAM" "pasted_$level" --class pasted/full.txt --number 9 | diff "printed_$level" -
+  diff -r "$level" "pasted_$level"
+done
+
+# A newcomer at the top of a full class finds the one square that's left, and moves nobody else.
+{ echo 'New: easy'; head -n 35 printed_easy; } > joined.txt
+{
+  echo 'New: puzzle 105, easy'
+  head -n 35 printed_easy
+  echo 'Saved joined-105-pupils.html and joined-105-teacher.html.'
+} > expected
+"$PROGRAM" joined --class joined.txt --number 1 | diff expected -
+
 # A pack that was picked at random can be made again from its first number.
 printf 'Ann\nBen: easy\n' > pair.txt
 "$PROGRAM" random --class pair.txt > printed
@@ -39,4 +56,8 @@ expect_refusal() {
 
 seq -f 'Pupil %g' 37 > crowd.txt
 expect_refusal crowd.txt 2
+printf 'Ann: puzzle 50, hard\nBen: puzzle 52, easy\n' > same_square.txt
+expect_refusal same_square.txt 2
+printf 'Ann: puzzle 50, hard\nBen: puzzle 51\n' > no_level.txt
+expect_refusal no_level.txt 2
 expect_refusal missing.txt 1
