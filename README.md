@@ -51,6 +51,28 @@ then each pupil's key and their table filled in.
 A pack replaces any with the same file names, even if the list has changed. The exit code is 2 for a
 mistake in the list, whose line is named, and 1 if the list can't be read. Neither saves anything.
 
+## Remaking a pack when the class changes
+To let pupils keep the sheets that they have, paste the printed lines into the list, without the
+`Saved` line, and edit that. Here Ben has left, and Dev has joined:
+
+    $ cat 7b.txt
+    Ann Lee: puzzle 50, hard
+    Cara: puzzle 54, easy
+    Dev
+    $ tmp/main sheets --class 7b.txt
+    Ann Lee: puzzle 50, hard
+    Cara: puzzle 54, easy
+    Dev: puzzle 55, medium
+    Saved 7b-50-pupils.html and 7b-50-teacher.html.
+
+A line that gives a puzzle needs both its number and its level, and overrides `--number` and
+`--level`. The numbers may come in any order. A pupil without one counts on from the pupil above, or
+from `--number` if they're first, and skips the landing squares of all the given puzzles too. The
+files are named from the first pupil's number.
+
+If two lines give puzzles that land in the same square, the list is refused. Cut one of them back to
+a name, or a name and a level, and that pupil gets a new puzzle.
+
 ## How far you can trust it
 **Proved,** for every map and diary:
 - Whichever way the plane points, its left is a quarter turn anticlockwise, and its right is a
@@ -67,8 +89,12 @@ mistake in the list, whose line is named, and 1 if the list can't be read. Neith
 - Making an entry vaguer changes it, and never rules out a position that fitted it. A vaguer
   description fits more kinds of square. A rewritten first entry is still true of the real start.
 - No two pupils in a pack have the same landing square. Each pupil that was read from the list has,
-  in order, the puzzle that their number and level make, and the first has the first number. That no
-  number is skipped needlessly, and putting the right name on each page, are only tested.
+  in order, the puzzle that their number and level make. A first pupil without a number has the one
+  that counting starts from, unless a given puzzle lands in its square. That no other number is
+  skipped needlessly, and putting the right name on each page, are only tested.
+- In a pack that's saved, a pupil whose line gives a puzzle has that very puzzle. Once a list has
+  been read, it's refused just when two given puzzles land in the same square. Reading a line's
+  number and level, and which lines a refusal names, are only tested.
 - A list that's accepted has 1 to 36 pupils, with no name repeated. The rest of reading it, and that
   a good list is accepted, are only tested.
 - The filled-in table has one row for each start that fits the first entry, and no other. A row has
@@ -76,9 +102,9 @@ mistake in the list, whose line is named, and 1 if the list can't be read. Neith
   order, wording and drawing are only tested.
 - Apart from help with the options, two functions do all the printing to standard output. One is
   given only the diary and the two files' names, which hold just the number and the level. The other
-  is given only each pupil's name, level and number, and the pack's file names. The program reports
-  nothing of its own on standard error unless it fails. The words that are printed, that a pack is
-  named after its list, and which sheet goes in which file, are only tested.
+  is given only each pupil's name, level, number and line number, and the pack's file names. The
+  program reports nothing of its own on standard error unless it fails. The words that are printed,
+  that a pack is named after its list, and which sheet goes in which file, are only tested.
 
 **Checked for each puzzle as it's made,** by a check that's proved to let no exception through, and
 to refuse no fair diary. If it failed, the program would stop without saving.
@@ -103,6 +129,8 @@ to refuse no fair diary. If it failed, the program would stop without saving.
   two runs only take turns on a disk that has locks.
 - The same number and level make the same puzzle after an update. Three whole puzzles, and the
   diaries of 350, are compared with the first version's.
+- A list without puzzle numbers gives each pupil the same puzzle as it did before lines could give
+  them, and a pack's printed lines make the same files again.
 - A first entry that gives the position away is rewritten, and not just dropped.
 - Nothing on the pupil's sheet but the diary's lines depends on the flight, and they name no place.
   The working page counts the starts, but names no square of the map.
