@@ -74,40 +74,44 @@ If two lines give puzzles that land in the same square, the list is refused. Cut
 a name, or a name and a level, and that pupil gets a new puzzle.
 
 ## How far you can trust it
+The proofs cover what the program works out. Putting that on the page is only tested: the words, the
+drawing, whose name a page bears and which file it goes in.
+
 **Proved,** for every map and diary:
 - Whichever way the plane points, its left is a quarter turn anticlockwise, and its right is a
   quarter turn clockwise.
-- A position fits an entry just when the rules in src/meaning.stet say so. A leg ends on the side of
-  the pilot that she turned to, at the distance given, facing away from where it began. A sighting is
-  made from there, of the square below or the very next one on that side or bearing. Nothing past the
-  map's edge fits. "A wood" is either wood and nothing else, and so on. Looking up what's in a
-  square is only tested.
+- An entry is followed by the sheet's rules. The plane turns, then flies the distance given, and then
+  the pilot looks at her compass, the square below or the very next one. Nothing past the map's edge
+  fits. "A wood" is either wood and nothing else, and so on. Looking up what's in a square is only
+  tested.
 - The search keeps every start that fits the entries so far, once each, and no other.
-- The key's lists for each entry have the flock's real position, just the starts that still fit, and
-  just those that the entry ruled out (none are listed for the first). The marks that are made from
-  them show those positions as fitting, and no others. Drawing them is only tested.
-- Making an entry vaguer changes it, and never rules out a position that fitted it. A vaguer
-  description fits more kinds of square. A rewritten first entry is still true of the real start.
-- No two pupils in a pack have the same landing square. Each pupil that was read from the list has,
-  in order, the puzzle that their number and level make. A first pupil without a number has the one
-  that counting starts from, unless a given puzzle lands in its square. That no other number is
-  skipped needlessly, and putting the right name on each page, are only tested.
-- In a pack that's saved, a pupil whose line gives a puzzle has that very puzzle. Once a list has
-  been read, it's refused just when two given puzzles land in the same square. Reading a line's
-  number and level, and which lines a refusal names, are only tested.
-- A list that's accepted has 1 to 36 pupils, with no name repeated. The rest of reading it, and that
-  a good list is accepted, are only tested.
+- After each entry, the key marks the real flock and every other position that still fits, and marks
+  nothing else as fitting. From the second entry on, it lists just the starts that the entry ruled
+  out. Where their arrows go is only tested.
+- Making an entry vaguer never rules out a position that fitted it, and a vaguer description fits
+  more kinds of square. A rewritten first entry is still true of the real start.
 - The filled-in table has one row for each start that fits the first entry, and no other. A row has
   the right position for each entry that fits, and a true reason why the next doesn't. The rows'
-  order, wording and drawing are only tested.
-- Apart from help with the options, two functions do all the printing to standard output. One is
-  given only the diary and the two files' names, which hold just the number and the level. The other
-  is given only each pupil's name, level, number and line number, and the pack's file names. The
-  program reports nothing of its own on standard error unless it fails. The words that are printed,
-  that a pack is named after its list, and which sheet goes in which file, are only tested.
+  order is only tested.
 
-**Checked for each puzzle as it's made,** by a check that's proved to let no exception through, and
-to refuse no fair diary. If it failed, the program would stop without saving.
+**Proved,** for every class, once its list has been read. Reading each line's name, number and level,
+and which lines are refused, are only tested.
+- A class has 1 to 36 pupils, and no two have exactly the same name.
+- No two pupils in a pack have the same landing square.
+- A pack has every pupil, in order, each with the puzzle that their number and level make.
+- A pupil whose line gives a puzzle has that very puzzle.
+- A class is refused when two given puzzles land in the same square, and only then.
+- A first pupil without a number gets the one that counting starts from, unless a given puzzle lands
+  in its square. That counting starts from `--number`, and how it goes on for later pupils, are only
+  tested.
+
+**Partly proved:** the screen never gives away a start or a landing place. It's proved that the code
+which prints a result is handed no map or answer, just the files' names and either the diary or who
+has which puzzle. It's also proved that a run that succeeds prints no error of its own. The words
+that are printed, and that a pack is named after its list, are only tested.
+
+**Checked for each puzzle as it's made.** The check is proved to pass just the diaries that keep these
+two rules. If it failed, the program would stop without saving.
 - Exactly one starting square and heading fit the whole diary, and they lead to the landing place.
 - Some square other than the real start also fits the first entry. That this entry is the take-off,
   before the plane has moved, is only tested.
@@ -136,8 +140,9 @@ to refuse no fair diary. If it failed, the program would stop without saving.
   The working page counts the starts, but names no square of the map.
 - Every entry rules something out, every diary practices left, right and the compass, and the levels
   are as listed above.
-- A puzzle is found at all. The program tries new maps until one works, which for a hard puzzle
-  usually takes under a second. A pack of 36 hard puzzles takes about ten seconds.
+- A puzzle is found at all, and a free landing square for each pupil. The program tries new maps and
+  numbers until one works. A hard puzzle usually takes under a second, and a pack of 36 about ten
+  seconds.
 
 **Only checked by eye:** that each picture looks like its name, that the plane and the arrows point
 forward, that long names overlap nothing, and that the sheets are easy to read. A test fails if a
