@@ -47,3 +47,36 @@ README.md or NOTES.md allows each of these, or doesn't rule it out, but they cou
    lists are joined. A line with just that mark, or a zero-width space, gets a sheet with no name.
 7. **Should a carriage return alone end a line, as in old Mac files?** `Ann\rBen\rCara\r` makes a pack
    for one pupil, and exits with 0. A class of 30 is refused as one over-long name.
+
+## 2027-01-08, at bc9182a
+No new bug. The code hasn't changed since the review above, so its bug and questions still stand.
+
+### What was tried
+- 6,500 single puzzles: 3,000 easy, 2,000 medium and 1,500 hard. A new solver read each sheet, and
+  agreed with the key's answer, route, arrows (the ruled-out ones too) and captions. No map repeated a
+  place name, no flight crossed its track, and the slowest puzzle took 4 seconds.
+- The same puzzles, solved as a mistaken pupil would: with left and right swapped, with the page's
+  left and right, and from the last entry alone. See questions 1 and 2.
+- Chromium measured all the words on 2,400 of those sheets and keys. None overlapped other words or
+  came near the page's edge. Both sheets and a small pack kept their page counts on Letter, A5 and A3.
+- 86 kills, interrupts and disk errors, covering each write, sync, rename, removal and lock, while the
+  built program replaced a pack. No file was spoiled or left beside the wrong answers, and the next run
+  always worked.
+- Odd options and folder names, a list from a pipe, lists of 20 MB, lists from a spreadsheet, a full
+  standard output, and a pack whose two files are links.
+
+### For the owner to decide
+Nothing rules these out. To change the first two would change old puzzles, against rule 10 in NOTES.md.
+1. **Should swapping left and right ever give the right answer?** It does in 71 of the easy puzzles
+   (about 1 in 40), 27 medium and 1 hard. In easy 477, a pupil who always swaps them finds just one
+   journey, from D5, and it lands in D4, as the real one from E4 does. The sheet asks only for the
+   landing place, so the mistake shows only on a pack's working page.
+2. **Should the last entry alone give away the landing place?** It does in 41 of the easy puzzles and
+   1 medium. In easy 3306, only F6 fits the last entry. The words "at a place called" also tell a pupil
+   that the square has a name. With that, it's 524 easy (about 1 in 6), 211 medium and 4 hard.
+3. **Should a list from a spreadsheet be refused, or read?** The lines `Name,Level`, `Ann Lee,hard`,
+   `"Smith, Ben",easy` and `,` make four pupils with those very names, all at medium, and exit with 0.
+   A tab before the level is taken as part of the name too. This is close to question 1 above.
+4. **Should README.md warn that a newcomer can get a leaver's puzzle?** In its example, put `Bea` in
+   place of Ben's printed line. She gets puzzle 51, medium, so the answer on Ben's old sheet is right
+   for her. If he comes back, they can't both keep their sheets.
