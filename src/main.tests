@@ -420,6 +420,21 @@ test "a bad list is refused by its first bad line, and nothing is saved" with sc
   })
 }
 
+test "a puzzle or a level without its colon is refused, and the right form is shown"
+    with scenarios {
+  (list, words) = each(
+    ("Ann Lee puzzle 50, hard\nBen: puzzle 51, medium\n", "colon"),
+    ("Cara, puzzle 54: easy\n", "\"Ann Lee: puzzle 50, hard\""),
+    ("Ann Lee,hard\n", "\"Ann Lee: hard\""),
+    ("Tom Hard\nSmith, Hardy\nAnn Lee\t Easy\nBen,hard\n", "line 3 "),
+    ("Alexandra Montgomery-Smythe puzzle 50, medium\n", "colon"),  // It's over 40 characters too.
+  )
+  with_tool(() => {
+    write_file("7b.txt", list)
+    expect_no_pack("7b.txt", 2, words)
+  })
+}
+
 test "a list that can't be read is reported, and nothing is saved" with scenarios {
   path = each("missing/7b.txt", "7b", "7b/7b.txt")
   with_tool(() => {
