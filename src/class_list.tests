@@ -80,6 +80,90 @@ test "a puzzle needs its word, its number, a comma and its level, and nothing mo
 
 expect names("Ann puzzle 50, hard") == ["Ann puzzle 50, hard"]
 
+table Joint | text: Str | parts_columns: Bool {
+  nothing   | ""        | false
+  dash      | "–"       | false
+  comma     | ","       | true
+  semicolon | ";"       | true
+  tab       | "\t"      | true
+}
+
+table Space | text: Str {
+  plain     | " "
+  no_break  | "\u{a0}"
+  wide      | "\u{3000}"
+}
+
+fn spaces(gap: [Space]) -> Text { gap.map(space => space.text).join("") }
+
+// Each bit of `capitals` is for one letter.
+fn in_mixed_case(word: Str, capitals: u8) -> Text {
+  var mixed = ""
+  for index in 0..word.size {
+    letter = word[index..index + 1]
+    mixed.add(if ((capitals >> index) & 1) == 1 { letter.upper_ascii() } else { letter })
+  }
+
+  mixed
+}
+
+fn asks_for_colon(line: Str) -> Bool {
+  _ = names(line) catch refusal { return "{refusal}".contains("a colon") }
+  false
+}
+
+test "a puzzle is never taken for part of a name" (
+  joint: Joint,
+  gaps: [List<Space>; 2],
+  capitals: u8,
+  number: u32,
+) {
+  puzzle = "{spaces(gaps[0])}{in_mixed_case("puzzle", capitals)}{spaces(gaps[1])}{number}"
+  for name in ["Zoë", "Lee, Ann", "Puzzle", "Puzzle 1"] {
+    for rest in ["", ", hard", ": easy", ": puzzle 7, easy"] {
+      expect asks_for_colon("{name}{joint.text}{puzzle}{rest}")
+    }
+  }
+
+  expect names(puzzle) == [unicode.trim(puzzle)]
+}
+
+test "a level is part of a name just when it isn't in a column of its own" (
+  joint: Joint,
+  gaps: [List<Space>; 3],
+  capitals: u8,
+  level: Level,
+) {
+  ending = "{spaces(gaps[0])}{joint.text}{spaces(gaps[1])}{in_mixed_case(level.name, capitals)}"
+  for name in ["Zoë", "Lee, Ann", "Ann\tLee"] {
+    for rest in ["", ": easy", ": puzzle 7, easy"] {
+      line = "{name}{ending}{spaces(gaps[2])}{rest}"
+      if joint.parts_columns {
+        expect asks_for_colon(line)
+      } else {
+        expect names(line) == ["{name}{ending}"]
+      }
+    }
+  }
+}
+
+test "a name that only comes close to a puzzle or a level is kept" {
+  name = each(
+    "Tom Hard",
+    "Smith, Hardy",
+    "Smith, Richard",
+    "Hard",
+    "Hard, Tom",
+    "Lee, Easy Ann",
+    "Ann Puzzle",
+    "Ann Puzzles 2",
+    "Ann Puzzle, 2",
+    "\u{feff}Puzzle 1",
+    "Name,Level",
+  )
+  expect names("Ben\n\t{name}\t") == ["Ben", name]
+}
+
 test "a name may have 40 characters, however many bytes or accents they take" {
   letter = each("W", "ë", "e\u{308}", "王")
   expect names(" {letter.repeat(40)} : hard") == [letter.repeat(40)]
