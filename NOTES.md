@@ -29,7 +29,8 @@
     pupils' file is never left beside another pack's teacher's file.
 15. The pupils' file gives away no start and no landing place, not even as an example.
 16. In any pack that's saved, a pupil whose line gives a puzzle has that very puzzle.
-17. A list without puzzle numbers makes the same pack as it did before lines could give them.
+17. A list without puzzle numbers makes the same pack as it did before lines could give them, unless
+    a line has lost its colon.
 
 ## Other rules
 - In each entry the plane turns or keeps straight on, then flies one to three squares along a row or
@@ -51,7 +52,10 @@
 - A name's 40 characters are counted as a reader would, so a letter with its accents is one. Names
   that differ at all, even just in letter case, aren't repeats.
 - A name can't hold a colon. It ends at the line's first one, so `Ann:` and `Ann: easy: hard` are
-  refused. A line with no colon is all name, even `Ann puzzle 50, hard`.
+  refused.
+- A name has lost its colon, and is refused, if in any letter case it has "puzzle" and a digit (0 to 9)
+  anywhere but at its visible start, or ends with a comma, semicolon or tab and a level. Spaces before
+  the digit or level make no difference. It's reported ahead of any other mistake on its line.
 - Tabs and no-break spaces around a name, a number or a level are ignored, like other spaces.
 - A puzzle's number may have leading zeros, and needs no space before it, as in `puzzle050,hard`.
 - A mistake after the colon is taken for a bad puzzle if it has the word "puzzle", a digit or a comma,

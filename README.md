@@ -41,6 +41,10 @@ can't be repeated. To give a pupil a level other than `--level`, put it after a 
     Cara: puzzle 54, easy
     Saved 7b-50-pupils.html and 7b-50-teacher.html.
 
+A line that has lost its colon, such as `Ann Lee puzzle 50, hard` or `Ann Lee,hard`, is refused, but
+`Tom Hard` and `Smith, Hardy` are names. A spreadsheet's columns aren't read, and a heading counts as
+a pupil, so copy out just the names.
+
 The numbers count up from `--number`, or from a random one, and skip any puzzle that lands in the
 same square as an earlier pupil's. So a copied answer is always wrong.
 

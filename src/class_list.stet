@@ -17,6 +17,7 @@ pub data Pupil {
 pub table Mistake | message: LogLine {
   unknown_level   | "the level after the colon has to be easy, medium or hard"
   bad_puzzle      | "write a puzzle as in \"Ann Lee: puzzle 50, hard\", with a number from 0 to 4294967295 and then easy, medium or hard"
+  missing_colon   | "a puzzle or a level needs a colon before it, as in \"Ann Lee: puzzle 50, hard\" or \"Ann Lee: hard\""
   empty_name      | "the name is missing"
   long_name       | "the name is over {max_name_length} characters long"
   repeated_name   | "an earlier pupil has the same name"
@@ -61,6 +62,7 @@ fn next_pupil(line: Str, line_number: Int, usual_level: Level, earlier: [Pupil])
   (before_colon, after_colon) = line.cut(':')
   name = unicode.trim(before_colon)
   if name.is_empty() { fail Mistake.empty_name }
+  if has_puzzle_after_start(name) or ends_with_level_column(name) { fail Mistake.missing_colon }
   if unicode.grapheme_count(name) > max_name_length { fail Mistake.long_name }
   if earlier.any(pupil => pupil.name == name) { fail Mistake.repeated_name }
   if earlier.size >= max_pupils { fail Mistake.too_many_pupils }
@@ -71,6 +73,22 @@ fn next_pupil(line: Str, line_number: Int, usual_level: Level, earlier: [Pupil])
   if not looks_like_puzzle(words) { fail Mistake.unknown_level }
   (number, level) = parse_puzzle(words) else fail Mistake.bad_puzzle
   Pupil { line_number, name, level, number }
+}
+
+// As in "Ann Lee puzzle 50, hard". A spare sheet can still be called "Puzzle 1".
+fn has_puzzle_after_start(name: Str) -> Bool {
+  words = unicode
+    .trim_where(name, letter => letter.is_space() or unicode.is_default_ignorable(letter))
+    .lower_ascii()
+  after_each = words.trim_prefix("puzzle").split_text("puzzle")[1..]
+  after_each.any(rest => unicode.trim(rest).get(0) is some(byte) and byte.is_digit())
+}
+
+// As in a spreadsheet's "Ann Lee,hard".
+fn ends_with_level_column(name: Str) -> Bool {
+  (earlier_columns, last) =
+    unicode.split_suffix_where(name, letter => letter is not ',' | ';' | '\t')
+  not earlier_columns.is_empty() and Level.from_name(unicode.trim(last).lower_ascii()) is not none
 }
 
 // A near miss counts too, such as "50, hard", so that its message shows the right form.

@@ -78,7 +78,7 @@ test "a puzzle needs its word, its number, a comma and its level, and nothing mo
   expect names("Ann: {words}") fails :bad_line(1, :bad_puzzle)
 }
 
-expect names("Ann puzzle 50, hard") == ["Ann puzzle 50, hard"]
+expect names("Ann puzzle 50, hard") fails :bad_line(1, :missing_colon)
 
 table Joint | text: Str | parts_columns: Bool {
   nothing   | ""        | false
@@ -112,6 +112,14 @@ fn asks_for_colon(line: Str) -> Bool {
   false
 }
 
+fn expect_read_as_name(line: Str, name: Str) {
+  if name.char_count() <= 40 {
+    expect names(line) == [name]
+  } else {
+    expect names(line) fails :bad_line(1, :long_name)
+  }
+}
+
 test "a puzzle is never taken for part of a name" (
   joint: Joint,
   gaps: [List<Space>; 2],
@@ -125,7 +133,7 @@ test "a puzzle is never taken for part of a name" (
     }
   }
 
-  expect names(puzzle) == [unicode.trim(puzzle)]
+  expect_read_as_name(puzzle, unicode.trim(puzzle))
 }
 
 test "a level is part of a name just when it isn't in a column of its own" (
@@ -141,7 +149,7 @@ test "a level is part of a name just when it isn't in a column of its own" (
       if joint.parts_columns {
         expect asks_for_colon(line)
       } else {
-        expect names(line) == ["{name}{ending}"]
+        expect_read_as_name(line, "{name}{ending}")
       }
     }
   }
