@@ -587,3 +587,26 @@ test "a pack that can't be saved is reported, and nothing is called saved" with 
     expect outcome.stderr.starts_with("flock: \"out/{name}\": ")
   })
 }
+
+// Hidden files count too.
+fn files_in_folder() -> List<Text> {
+  paths = scenarios.main_host().edit_disk(disk => disk.files.keys())
+  paths.filter(path => path.starts_with("out/")).sorted()
+}
+
+const pack_paths: List<Text> = ["out/7b-3-pupils.html", "out/7b-3-teacher.html"]
+
+test "the old pack is kept if a new pupil makes the teacher's file too large" with scenarios {
+  with_two_lists(() => {
+    expect run_command(ann_first).exit_code == 0
+    before = saved_pack()
+    teacher = before.1 else panic("there's no teacher's file")
+    scenarios.main_host().edit_disk(disk => { disk.max_file_size = teacher.size })
+    write_file("a/7b.txt", "Ann\nBen\nCara\n")
+    outcome = run_command(ann_first)
+    expect (outcome.exit_code, outcome.stdout) == (1, "")
+    expect outcome.stderr.starts_with("flock: \"out/7b-3-teacher.html\": ")
+    expect files_in_folder() == pack_paths
+    expect saved_pack() == before
+  })
+}
