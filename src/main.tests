@@ -544,19 +544,27 @@ fn with_two_lists(scene: fn()) {
   scenarios.run(main, autostart: false, files: files, scene)
 }
 
-fn saved_pack() -> (Text?, Text?) {
+type SavedPack = (Text?, Text?)
+
+fn saved_pack() -> SavedPack {
   (read_file("out/7b-3-pupils.html"), read_file("out/7b-3-teacher.html"))
+}
+
+// Leaves ann_first's pack in the folder. Returns it, and the one that ben_first would replace it
+// with.
+fn prepare_to_replace_pack() -> (SavedPack, SavedPack) {
+  expect run_command(ben_first).exit_code == 0
+  after = saved_pack()
+  expect run_command(ann_first).exit_code == 0
+  before = saved_pack()
+  expect before.0 != after.0 and before.1 != after.1
+  (before, after)
 }
 
 test "no fault leaves a pupils' file beside another pack's answers" with scenarios {
   set_time_limit(120s)
   with_two_lists(() => {
-    expect run_command(ben_first).exit_code == 0
-    after = saved_pack()
-    expect run_command(ann_first).exit_code == 0
-    before = saved_pack()
-    expect before.0 != after.0 and before.1 != after.1
-
+    (before, after) = prepare_to_replace_pack()
     var exit_code = 0
     simulate(() => { exit_code = run_command(ben_first).exit_code })
     now = saved_pack()
@@ -608,5 +616,43 @@ test "the old pack is kept if a new pupil makes the teacher's file too large" wi
     expect outcome.stderr.starts_with("flock: \"out/7b-3-teacher.html\": ")
     expect files_in_folder() == pack_paths
     expect saved_pack() == before
+  })
+}
+
+test "the old pack is kept wherever in the new files the disk fills up" with scenarios {
+  set_time_limit(120s)
+  with_two_lists(() => {
+    (before, after) = prepare_to_replace_pack()
+    (some(pupils), some(teacher)) = after else panic("a file is missing")
+    for room in [0, 1, pupils.size, teacher.size, pupils.size + teacher.size - 1] {
+      scenarios.main_host().edit_disk(disk => { disk.free_bytes = room })
+      expect run_command(ben_first).exit_code == 1
+      expect files_in_folder() == pack_paths
+      expect saved_pack() == before
+    }
+  })
+}
+
+test "whichever step fails, the message says so just when the old pupils' file has gone"
+    with scenarios {
+  set_time_limit(120s)
+  with_two_lists(() => {
+    (before, _) = prepare_to_replace_pack()
+
+    // A run that's killed can't say anything.
+    outcome = simulate(only: [:error], () => run_command(ben_first))
+    expect outcome.stderr.contains("the old pupils' file has gone")
+      == (outcome.exit_code != 0 and saved_pack().0 != before.0)
+  })
+}
+
+test "whatever stops a save, the next run leaves just the new pack" with scenarios {
+  set_time_limit(120s)
+  with_two_lists(() => {
+    (_, after) = prepare_to_replace_pack()
+    _ = simulate(() => run_command(ben_first))
+    expect run_command(ben_first).exit_code == 0
+    expect files_in_folder() == pack_paths
+    expect saved_pack() == after
   })
 }
