@@ -31,6 +31,8 @@
 16. In any pack that's saved, a pupil whose line gives a puzzle has that very puzzle.
 17. A list without puzzle numbers makes the same pack as it did before lines could give them, unless
     a line has lost its colon.
+18. If either of a pack's new files can't be written in full, both old files stay as they were, with no
+    stray file. If a later step fails once the old pupils' file has gone, the message says so.
 
 ## Other rules
 - In each entry the plane turns or keeps straight on, then flies one to three squares along a row or
@@ -65,5 +67,7 @@
 - A long name is squeezed to fit its place on the page, and never cut short.
 - On the screen, a control character in a name, other than a tab, is shown as U+FFFD.
 - Only the last extension is dropped from the list's name, so `7b.maps.txt` gives `7b.maps-…`.
-- If a different pack has the same file names, its pupils' file is removed first. So a run that fails
-  part way may leave a teacher's file alone.
+- Replacing a pack needs room for both the old pair of files and the new.
+- If a different pack has the same file names, its pupils' file is removed once both new files are
+  written. So a run that stops after that may leave a teacher's file alone.
+- A run that's killed may leave hidden drafts, which the next save of that pack removes.

@@ -55,6 +55,9 @@ then each pupil's key and their table filled in.
 A pack replaces any with the same file names, even if the list has changed. The exit code is 2 for a
 mistake in the list, whose line is named, and 1 if the list can't be read. Neither saves anything.
 
+If either new file can't be written in full, the exit code is 1, and the old pack stays as it was. If
+a later step fails once the old pupils' file has gone, the message says so.
+
 ## Remaking a pack when the class changes
 To let pupils keep the sheets that they have, paste the printed lines into the list, without the
 `Saved` line, and edit that. Here Ben has left, and Dev has joined:

@@ -145,6 +145,7 @@ fn main() -> u8 {
     return match e {
       Refusal(refusal) => io.report(2, "flock: {refusal}")
       io.Error(error) => io.report(1, "flock: {error}")
+      pack_files.PupilsFileGone(error) => io.report(1, "flock: {error}")
     }
   }
 

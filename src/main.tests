@@ -633,6 +633,19 @@ test "the old pack is kept wherever in the new files the disk fills up" with sce
   })
 }
 
+test "the old pack is kept if the disk only says that it's full when a new file is synced"
+    with scenarios {
+  sync = each(1, 2)
+  with_two_lists(() => {
+    (before, _) = prepare_to_replace_pack()
+    outcome =
+      simulate(replay: "error(Disk.sync, {sync}, failed(full))", () => run_command(ben_first))
+    expect outcome.exit_code == 1
+    expect files_in_folder() == pack_paths
+    expect saved_pack() == before
+  })
+}
+
 test "whichever step fails, the message says so just when the old pupils' file has gone"
     with scenarios {
   set_time_limit(120s)
