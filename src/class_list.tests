@@ -13,6 +13,10 @@ test "names are kept as written, without the spaces, line ends and byte order ma
     == ["O'Neill, Zoë", "Sam & Jo <pair>", "Łukasz"]
 }
 
+test "a carriage return alone ends a line" {
+  expect names("Ann\rBen\rCara\r") == ["Ann", "Ben", "Cara"]
+}
+
 test "only an exact repeat is refused" {
   expect names("Ann Lee\nann lee\nAnn  Lee").size == 3
   expect names("Ann: easy\nBen\nCara\n  Ann : hard\n") fails :bad_line(4, :repeated_name)

@@ -411,6 +411,10 @@ test "a bad list is refused by its first bad line, and nothing is saved" with sc
     ),
     ("Ben: puzzle 1\n", "\"Ann Lee: puzzle 50, hard\""),
     ("Ann: puzzle 1, easy\nSaved 7b-1-pupils.html and 7b-1-teacher.html.\n", "line 2 "),
+    (
+      "Ann Lee: puzzle 50, hard\r\n\rBen: puzzle 51, medium\nCara, PUZZLE54: easy\rDev: hrad\r",
+      "line 4 ",
+    ),
     (crowd, "line 37 "),
     ("\n", "no pupils"),
   )
