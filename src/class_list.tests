@@ -1,5 +1,11 @@
 fn names(list: Str) -> List<Text> { parse(list, :easy).map(pupil => pupil.name) }
 
+// It's empty if the list is accepted.
+fn message_for(list: Str) -> Text {
+  _ = names(list) catch refusal { return "{refusal}" }
+  ""
+}
+
 test "a pupil has their own level, in any letter case, or else the usual one" {
   expect parse("Ann Lee: hard\nBen\nCara:eAsY\n", :medium) == [
     Pupil { line_number: 1, name: "Ann Lee", level: :hard },
@@ -15,6 +21,36 @@ test "names are kept as written, without the spaces, line ends and byte order ma
 
 test "a carriage return alone ends a line" {
   expect names("Ann\rBen\rCara\r") == ["Ann", "Ben", "Cara"]
+}
+
+table LineEnd | text: Str {
+  cr          | "\r"
+  lf          | "\n"
+  cr_lf       | "\r\n"
+}
+
+type Line = blank(List<Space>) | pupil
+type Lines = List<(Line, LineEnd)> where it.size < 36
+
+test "line ends and blank lines change nothing but the lines' numbers" (lines: Lines) {
+  var list = "", line_number = 1, pupils = List<Pupil>()
+  for (line, end) in lines {
+    match line {
+      :blank(gap) => list.add(spaces(gap))
+      :pupil => {
+        name = "Pupil {pupils.size}"
+        list.add("{name}: hard")
+        pupils.push(Pupil { line_number, name, level: :hard })
+      }
+    }
+
+    completes_cr_lf = end == :lf and list.ends_with("\r")
+    if not completes_cr_lf { line_number += 1 }
+    list.add(end.text)
+  }
+
+  expect parse("{list}Last", :easy) == pupils + [Pupil { line_number, name: "Last", level: :easy }]
+  expect message_for("{list}Last: hrad").starts_with("line {line_number} ")
 }
 
 test "only an exact repeat is refused" {
@@ -111,10 +147,7 @@ fn in_mixed_case(word: Str, capitals: u8) -> Text {
   mixed
 }
 
-fn asks_for_colon(line: Str) -> Bool {
-  _ = names(line) catch refusal { return "{refusal}".contains("a colon") }
-  false
-}
+fn asks_for_colon(line: Str) -> Bool { message_for(line).contains("a colon") }
 
 fn expect_read_as_name(line: Str, name: Str) {
   if name.char_count() <= 40 {
@@ -194,6 +227,6 @@ test "a list without pupils is refused" {
 
 test "any text is refused, or gives a pupil for each line that isn't blank" (list: Text) {
   found = names("Ann\n{list}") catch _ { return }
-  expect found.size
-    == 1 + list.split('\n').list().count(line => line.chars.any(letter => not letter.is_space()))
+  lines = list.split_in(ascii_set("\r\n"))
+  expect found.size == 1 + lines.count(line => line.chars.any(letter => not letter.is_space()))
 }
