@@ -30,9 +30,10 @@
 15. The pupils' file gives away no start and no landing place, not even as an example.
 16. In any pack that's saved, a pupil whose line gives a puzzle has that very puzzle.
 17. A list without puzzle numbers makes the same pack as it did before lines could give them, unless
-    a line has lost its colon.
+    a line has lost its colon or ends with a CR alone.
 18. If either of a pack's new files can't be written in full, both old files stay as they were, with no
     stray file. If a later step fails once the old pupils' file has gone, the message says so.
+19. A list makes the same pack whichever line ends it has, and wherever blank lines are added.
 
 ## Other rules
 - In each entry the plane turns or keeps straight on, then flies one to three squares along a row or
@@ -51,6 +52,7 @@
   used twice. Only the last entry leaves a single candidate.
 - On the key's big map, the route and its marks run through the top left corner of each square.
 - A class list is UTF-8. Any other encoding counts as unreadable.
+- CR, LF and CR LF each end one line, in any mix, and messages number the lines that way.
 - A name's 40 characters are counted as a reader would, so a letter with its accents is one. Names
   that differ at all, even just in letter case, aren't repeats.
 - A name can't hold a colon. It ends at the line's first one, so `Ann:` and `Ann: easy: hard` are

@@ -44,8 +44,9 @@ pub fn parse(list: Str, usual_level: Level) -> List<Pupil> {
     1 <= result.size <= 36 and result.all_distinct(pupil => pupil.name)
   }
 
+  with_lf_ends = list.replace("\r\n", "\n").replace("\r", "\n")
   var pupils = List<Pupil>()
-  for index, line in list.lines() {  // This drops a leading byte order mark.
+  for index, line in with_lf_ends.lines() {  // This drops a leading byte order mark.
     if unicode.trim(line).is_empty() { continue }
     pupil = next_pupil(line, index + 1, usual_level, pupils) catch mistake {
       fail Refusal.bad_line(index + 1, mistake)
