@@ -58,6 +58,12 @@ test "only an exact repeat is refused" {
   expect names("Ann: easy\nBen\nCara\n  Ann : hard\n") fails :bad_line(4, :repeated_name)
 }
 
+test "a name that looks like an earlier one, or can't be seen, is refused" {
+  expect names("Zoë\nBen\n\u{feff} Zoe\u{308}: easy\n") fails :bad_line(3, :repeated_name)
+  expect names("\u{feff}Ann\n\u{feff}Ann\n") fails :bad_line(2, :repeated_name)
+  expect names("Ann\n\u{200b} : hard\n") fails :bad_line(2, :empty_name)
+}
+
 test "the first bad line is named, counting blank ones" {
   expect names("Ann\n\nBen: hrad\nAnn\n") fails :bad_line(3, :unknown_level)
   expect names("\u{feff}\r\n : easy\r\nBen: hrad") fails :bad_line(2, :empty_name)

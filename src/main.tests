@@ -276,6 +276,33 @@ test "a pack prints who has which puzzle and the files' names, and nothing else"
 
         """,
     ),
+    (
+      "7b.txt",
+      "Ann\rBen\r\n\u{200b}\r \u{feff} \nCara: easy\r",
+      "--number 1",
+      """
+        Ann: puzzle 1, medium
+        Ben: puzzle 2, medium
+        Cara: puzzle 3, easy
+        Saved 7b-1-pupils.html and 7b-1-teacher.html.
+
+        """,
+    ),
+    (
+      "7b.txt",
+      "Tom Hard\nSmith, Hardy: easy\nPuzzle 1\nZoë\nZoe\nzoe\u{308}\n",
+      "--number 1",
+      """
+        Tom Hard: puzzle 1, medium
+        Smith, Hardy: puzzle 2, easy
+        Puzzle 1: puzzle 3, medium
+        Zoë: puzzle 4, medium
+        Zoe: puzzle 5, medium
+        zoe\u{308}: puzzle 6, medium
+        Saved 7b-1-pupils.html and 7b-1-teacher.html.
+
+        """,
+    ),
   )
   with_tool(() => {
     write_file(path, list)
