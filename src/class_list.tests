@@ -64,6 +64,60 @@ test "a name that looks like an earlier one, or can't be seen, is refused" {
   expect names("Ann\n\u{200b} : hard\n") fails :bad_line(2, :empty_name)
 }
 
+table Invisible      | text: Str {
+  zero_width_space   | "\u{200b}"
+  byte_order_mark    | "\u{feff}"
+  soft_hyphen        | "\u{ad}"
+  direction_mark     | "\u{200f}"
+  grapheme_joiner    | "\u{34f}"
+  hangul_filler      | "\u{3164}"
+  variation_selector | "\u{e0100}"
+}
+
+// Names that a reader can tell apart, each with two spellings that they can't.
+table Person   | built_in: Str | combining: Str {
+  plain        | "Zoe"         | "Zoe"
+  accented     | "Zoë"         | "Zoe\u{308}"
+  other_accent | "Zoé"         | "Zoe\u{301}"
+  two_accents  | "Zoệ"         | "Zoe\u{302}\u{323}"
+  lower_case   | "zoë"         | "zoe\u{308}"
+  two_words    | "Zo ë"        | "Zo e\u{308}"
+  wide         | "Ｚoë"        | "Ｚoe\u{308}"
+}
+
+data Spelling { is_combining: Bool, hidden: Invisible?, is_padded: Bool }
+
+fn Spelling.name_of(self, person: Person) -> Text {
+  hidden = @hidden?.text else ""
+  letters = if @is_combining { person.combining } else { person.built_in }
+  name = letters.char_list().map(letter => "{letter}").join(hidden)
+  if @is_padded { "{hidden} {hidden}\u{a0}{name}\t{hidden}" } else { name }
+}
+
+test "a name is a repeat just when it's the same person's, and is kept as written" (
+  one: Spelling,
+  other: Spelling,
+) {
+  for earlier in Person.all {
+    for later in Person.all {
+      (first, second) = (one.name_of(earlier), other.name_of(later))
+      list = "Ann\n{first}\n{second}: hard"
+      if earlier == later {
+        expect names(list) fails :bad_line(3, :repeated_name)
+      } else {
+        expect names(list) == ["Ann", unicode.trim(first), unicode.trim(second)]
+      }
+    }
+  }
+}
+
+test "what can't be seen is a blank line, or a missing name" (parts: List<(Invisible, Space?)>) {
+  unseen = parts.map(((hidden, space)) => "{hidden.text}{space?.text else ""}").join("")
+  expect names("{unseen}\nAnn\n{unseen}\nBen\n{unseen}") == ["Ann", "Ben"]
+  expect names("Ann\n{unseen}: hard") fails :bad_line(2, :empty_name)
+  expect names(unseen) fails :no_pupils
+}
+
 test "the first bad line is named, counting blank ones" {
   expect names("Ann\n\nBen: hrad\nAnn\n") fails :bad_line(3, :unknown_level)
   expect names("\u{feff}\r\n : easy\r\nBen: hrad") fails :bad_line(2, :empty_name)
@@ -231,8 +285,12 @@ test "a list without pupils is refused" {
   expect names(each("", "\u{feff}", " \r\n\n")) fails :no_pupils
 }
 
+fn shows(letter: Char) -> Bool {
+  not letter.is_space() and not unicode.is_default_ignorable(letter)
+}
+
 test "any text is refused, or gives a pupil for each line that isn't blank" (list: Text) {
   found = names("Ann\n{list}") catch _ { return }
   lines = list.split_in(ascii_set("\r\n"))
-  expect found.size == 1 + lines.count(line => line.chars.any(letter => not letter.is_space()))
+  expect found.size == 1 + lines.count(line => line.chars.any(letter => shows(letter)))
 }
