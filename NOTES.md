@@ -30,7 +30,8 @@
 15. The pupils' file gives away no start and no landing place, not even as an example.
 16. In any pack that's saved, a pupil whose line gives a puzzle has that very puzzle.
 17. A list without puzzle numbers makes the same pack as it did before lines could give them, unless
-    a line has lost its colon or ends with a CR alone.
+    a line has lost its colon, ends with a CR alone, or has a name that's invisible or repeats an earlier
+    one in another spelling.
 18. If either of a pack's new files can't be written in full, both old files stay as they were, with no
     stray file. If a later step fails once the old pupils' file has gone, the message says so.
 19. A list makes the same pack whichever line ends it has, and wherever blank lines are added.
@@ -53,8 +54,13 @@
 - On the key's big map, the route and its marks run through the top left corner of each square.
 - A class list is UTF-8. Any other encoding counts as unreadable.
 - CR, LF and CR LF each end one line, in any mix, and messages number the lines that way.
-- A name's 40 characters are counted as a reader would, so a letter with its accents is one. Names
-  that differ at all, even just in letter case, aren't repeats.
+- A name's 40 characters are counted as a reader would, so a letter with its accents is one.
+- In deciding whether a line is blank, or a name is missing or repeated, Unicode's default ignorable
+  characters are ignored, with any spaces that this leaves around the name. Names are shown as written.
+- Names are compared in Unicode's NFC, so an accent may be built in or combining, and Unicode's few
+  duplicate characters, such as the Kelvin sign and K, are the same too. Letter case, a missing accent
+  and the spaces between words tell names apart.
+- A byte order mark that begins the file is no part of its first line. Any other stays in its name.
 - A name can't hold a colon. It ends at the line's first one, so `Ann:` and `Ann: easy: hard` are
   refused.
 - A name has lost its colon, and is refused, if in any letter case it has "puzzle" and a digit (0 to 9)

@@ -45,6 +45,10 @@ A line that has lost its colon, such as `Ann Lee puzzle 50, hard` or `Ann Lee,ha
 `Tom Hard` and `Smith, Hardy` are names. A spreadsheet's columns aren't read, and a heading counts as
 a pupil, so copy out just the names.
 
+Invisible characters are ignored in telling whether a line is blank or a name is repeated, and so is
+whether an accent is built in or combining. Letter case and a missing accent do tell names apart.
+Other look-alikes, such as a Latin A and a Cyrillic one, aren't caught.
+
 The numbers count up from `--number`, or from a random one, and skip any puzzle that lands in the
 same square as an earlier pupil's. So a copied answer is always wrong.
 

@@ -41,13 +41,18 @@ pub Refusal is Shown {
 
 pub fn parse(list: Str, usual_level: Level) -> List<Pupil> {
   claim if succeeds {
-    1 <= result.size <= 36 and result.all_distinct(pupil => pupil.name)
+    1 <= result.size <= 36 and result.all_distinct(pupil => as_seen(pupil.name))
+  }
+
+  // No sheet is nameless.
+  claim if succeeds {
+    every pupil in result { not looks_blank(pupil.name) }
   }
 
   with_lf_ends = list.replace("\r\n", "\n").replace("\r", "\n")
   var pupils = List<Pupil>()
   for index, line in with_lf_ends.lines() {  // This drops a leading byte order mark.
-    if unicode.trim(line).is_empty() { continue }
+    if looks_blank(line) { continue }
     pupil = next_pupil(line, index + 1, usual_level, pupils) catch mistake {
       fail Refusal.bad_line(index + 1, mistake)
     }
@@ -62,10 +67,11 @@ pub fn parse(list: Str, usual_level: Level) -> List<Pupil> {
 fn next_pupil(line: Str, line_number: Int, usual_level: Level, earlier: [Pupil]) -> Pupil {
   (before_colon, after_colon) = line.cut(':')
   name = unicode.trim(before_colon)
-  if name.is_empty() { fail Mistake.empty_name }
+  if looks_blank(name) { fail Mistake.empty_name }
   if has_puzzle_after_start(name) or ends_with_level_column(name) { fail Mistake.missing_colon }
   if unicode.grapheme_count(name) > max_name_length { fail Mistake.long_name }
-  if earlier.any(pupil => pupil.name == name) { fail Mistake.repeated_name }
+  seen = as_seen(name)
+  if earlier.any(pupil => as_seen(pupil.name) == seen) { fail Mistake.repeated_name }
   if earlier.size >= max_pupils { fail Mistake.too_many_pupils }
 
   written = after_colon else return Pupil { line_number, name, level: usual_level }
@@ -76,11 +82,26 @@ fn next_pupil(line: Str, line_number: Int, usual_level: Level, earlier: [Pupil])
   Pupil { line_number, name, level, number }
 }
 
+fn leaves_no_mark(letter: Char) -> Bool {
+  letter.is_space() or unicode.is_default_ignorable(letter)
+}
+
+fn looks_blank(text: Str) -> Bool { text.chars.all(letter => leaves_no_mark(letter)) }
+
+// What names are compared by. Invisible characters go first, since one can come between a letter
+// and its accent.
+fn as_seen(name: Str) -> Text {
+  var visible = ""
+  for letter in name.chars {
+    if not unicode.is_default_ignorable(letter) { visible.push_char(letter) }
+  }
+
+  unicode.nfc(unicode.trim(visible))
+}
+
 // As in "Ann Lee puzzle 50, hard". A spare sheet can still be called "Puzzle 1".
 fn has_puzzle_after_start(name: Str) -> Bool {
-  words = unicode
-    .trim_where(name, letter => letter.is_space() or unicode.is_default_ignorable(letter))
-    .lower_ascii()
+  words = unicode.trim_where(name, letter => leaves_no_mark(letter)).lower_ascii()
   after_each = words.trim_prefix("puzzle").split_text("puzzle")[1..]
   after_each.any(rest => unicode.trim(rest).get(0) is some(byte) and byte.is_digit())
 }

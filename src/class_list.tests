@@ -53,7 +53,7 @@ test "line ends and blank lines change nothing but the lines' numbers" (lines: L
   expect message_for("{list}Last: hrad").starts_with("line {line_number} ")
 }
 
-test "only an exact repeat is refused" {
+test "a repeat is refused, but letter case and inner spaces tell names apart" {
   expect names("Ann Lee\nann lee\nAnn  Lee").size == 3
   expect names("Ann: easy\nBen\nCara\n  Ann : hard\n") fails :bad_line(4, :repeated_name)
 }
