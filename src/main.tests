@@ -474,6 +474,14 @@ test "a list that can't be read is reported, and nothing is saved" with scenario
   })
 }
 
+test "a UTF-16 list without a byte order mark is unreadable" with scenarios {
+  list = each("Ann\nBen\n", "Ann\nBen: hard\n")
+  with_tool(() => {
+    write_file("7b.txt", list.bytes.flat_map(byte => [byte, 0]))
+    expect_no_pack("7b.txt", 1, "UTF-8")
+  })
+}
+
 fn expect_no_pack(list: Str, exit_code: Int, words: Str) {
   outcome = run_command("out --class {list} -n 1")
   expect (outcome.exit_code, outcome.stdout) == (exit_code, "")
