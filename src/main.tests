@@ -482,6 +482,18 @@ test "a UTF-16 list without a byte order mark is unreadable" with scenarios {
   })
 }
 
+test "any list with a zero byte is unreadable, even after a bad line" (
+  has_bad_line: Bool,
+  before: Text,
+  after: Text,
+) with scenarios {
+  first_line = if has_bad_line { "Ann: hrad\n" } else { "" }
+  with_tool(() => {
+    write_file("7b.txt", "{first_line}{before}\u{0}{after}")
+    expect_no_pack("7b.txt", 1, "UTF-8")
+  })
+}
+
 fn expect_no_pack(list: Str, exit_code: Int, words: Str) {
   outcome = run_command("out --class {list} -n 1")
   expect (outcome.exit_code, outcome.stdout) == (exit_code, "")
