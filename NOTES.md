@@ -30,8 +30,8 @@
 15. The pupils' file gives away no start and no landing place, not even as an example.
 16. In any pack that's saved, a pupil whose line gives a puzzle has that very puzzle.
 17. A list without puzzle numbers makes the same pack as it did before lines could give them, unless
-    a line has lost its colon, ends with a CR alone, or has a name that's invisible or repeats an earlier
-    one in another spelling.
+    it has a zero byte, a CR alone, a lost colon, an invisible line or name, or a name that's repeated
+    in another spelling.
 18. If either of a pack's new files can't be written in full, both old files stay as they were, with no
     stray file. If a later step fails once the old pupils' file has gone, the message says so.
 19. A list makes the same pack whichever line ends it has, and wherever blank lines are added.
@@ -52,7 +52,8 @@
 - After the take-off, entries use the compass and the pilot's sides by turns, and no description is
   used twice. Only the last entry leaves a single candidate.
 - On the key's big map, the route and its marks run through the top left corner of each square.
-- A class list is UTF-8. Any other encoding counts as unreadable.
+- A class list is UTF-8. Any other encoding counts as unreadable, and so does any list with a zero
+  byte. That's reported before any bad line.
 - CR, LF and CR LF each end one line, in any mix, and messages number the lines that way.
 - A name's 40 characters are counted as a reader would, so a letter with its accents is one.
 - In deciding whether a line is blank, or a name is missing or repeated, Unicode's default ignorable

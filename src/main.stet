@@ -100,7 +100,7 @@ fn print_diary(entries: [Entry], sheet_name: Str, key_name: Str) {
 }
 
 fn make_pack(folder: Path, list: cli.File, count_from: u32, usual_level: Level) {
-  pack = Pack(class_list.parse(io.read_text(list.path()), usual_level), count_from)
+  pack = Pack(class_list.parse(read_list(list.path()), usual_level), count_from)
 
   first_number = pack.assignments[0].number
   stem = file_stem(list.setting().path_text())
@@ -109,6 +109,13 @@ fn make_pack(folder: Path, list: cli.File, count_from: u32, usual_level: Level) 
   pack_files.save(pack, folder, pupils_name, teacher_name)
 
   print_class(pack.assignments.map(given => (given.pupil, given.number)), pupils_name, teacher_name)
+}
+
+// UTF-16 without a byte order mark can pass for UTF-8, but for its zero bytes.
+fn read_list(path: Path) -> Text {
+  list = io.read_text(path)
+  if list.bytes.has(0) { fail io.error(path, :not_utf8) }
+  list
 }
 
 // A file's name without its folder or extension. A dot at the start doesn't begin an extension.
