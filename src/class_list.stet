@@ -50,13 +50,16 @@ pub fn parse(list: Str, usual_level: Level) -> List<Pupil> {
   }
 
   with_lf_ends = list.replace("\r\n", "\n").replace("\r", "\n")
-  var pupils = List<Pupil>()
+  var pupils = List<Pupil>(), names_seen = List<Text>()
   for index, line in with_lf_ends.lines() {  // This drops a leading byte order mark.
+    invariant names_seen == pupils.map(earlier => as_seen(earlier.name))
+
     if looks_blank(line) { continue }
-    pupil = next_pupil(line, index + 1, usual_level, pupils) catch mistake {
+    pupil = next_pupil(line, index + 1, usual_level, names_seen) catch mistake {
       fail Refusal.bad_line(index + 1, mistake)
     }
 
+    names_seen.push(as_seen(pupil.name))
     pupils.push(pupil)
   }
 
@@ -64,15 +67,14 @@ pub fn parse(list: Str, usual_level: Level) -> List<Pupil> {
   pupils
 }
 
-fn next_pupil(line: Str, line_number: Int, usual_level: Level, earlier: [Pupil]) -> Pupil {
+fn next_pupil(line: Str, line_number: Int, usual_level: Level, names_seen: [Text]) -> Pupil {
   (before_colon, after_colon) = line.cut(':')
   name = unicode.trim(before_colon)
   if looks_blank(name) { fail Mistake.empty_name }
   if has_puzzle_after_start(name) or ends_with_level_column(name) { fail Mistake.missing_colon }
   if unicode.grapheme_count(name) > max_name_length { fail Mistake.long_name }
-  seen = as_seen(name)
-  if earlier.any(pupil => as_seen(pupil.name) == seen) { fail Mistake.repeated_name }
-  if earlier.size >= max_pupils { fail Mistake.too_many_pupils }
+  if names_seen.has(as_seen(name)) { fail Mistake.repeated_name }
+  if names_seen.size >= max_pupils { fail Mistake.too_many_pupils }
 
   written = after_colon else return Pupil { line_number, name, level: usual_level }
   words = unicode.trim(written).lower_ascii()
