@@ -46,6 +46,19 @@ number=$(sed -n 's/^Ann: puzzle \([0-9]*\), medium$/\1/p' printed)
 "$PROGRAM" remade --class pair.txt --number "$number" | diff printed -
 diff -r random remade
 
+# The files have the mode of any other new file.
+test "$(stat -c %a easy/* | sort -u)" = "$(stat -c %a full.txt)"
+
+# The old pack is kept, with nothing beside it, if just the new teacher's file is too large.
+cp -R easy kept
+seq -f 'Child %g' 36 > pasted/full.txt
+blocks=$(($(wc -c < easy/full-1-pupils.html) / 512 + 1))
+code=0
+(ulimit -f "$blocks" && "$PROGRAM" kept --class pasted/full.txt -n 1 -l easy) 2> error || code=$?
+test "$code" = 1
+grep -q 'full-1-teacher.html.*too large' error
+diff -r easy kept
+
 # A list that's refused doesn't even leave a folder.
 expect_refusal() {
   code=0
