@@ -1,12 +1,7 @@
 # Notes
 
 ## Open questions
-- **What if two lines give puzzles that land in the same square?** Rules 13 and 16 can't both be kept,
-  so the list is refused (exit 2). The message names both lines, but not the square. Lines that were
-  pasted from one pack never clash, unless their numbers or levels are edited.
-- **What if a pupil without a number would land where a later line's given puzzle does?** Counting
-  just as before would break rule 13, so that number is skipped too. This goes for the first pupil as
-  well, who then doesn't get `--number` itself. The files are named from the number that they do get.
+None.
 
 ## Rules that must always hold
 1. Exactly one starting square and heading fit the whole diary.
@@ -71,6 +66,10 @@
 - A puzzle's number may have leading zeros, and needs no space before it, as in `puzzle050,hard`.
 - A mistake after the colon is taken for a bad puzzle if it has the word "puzzle", a digit or a comma,
   and otherwise for an unknown level.
+- Two given puzzles that land in one square are refused with exit 2. The message names both lines, but
+  not the square.
+- Counting skips the squares of later lines' given puzzles too, so even the first pupil may not get
+  `--number` itself.
 - Given puzzles are only compared once the whole list has been read, so any other bad line is named
   before a clash.
 - A long name is squeezed to fit its place on the page, and never cut short.

@@ -57,7 +57,8 @@ then an empty table for their working. The **teacher's file** has a page of ever
 then each pupil's key and their table filled in.
 
 A pack replaces any with the same file names, even if the list has changed. The exit code is 2 for a
-mistake in the list, whose line is named, and 1 if the list can't be read. Neither saves anything.
+mistake in the list, whose line is named, and 1 if the list can't be read or isn't UTF-8. Neither
+saves anything.
 
 If either new file can't be written in full, the exit code is 1, and the old pack stays as it was. If
 a later step fails once the old pupils' file has gone, the message says so.
@@ -84,6 +85,12 @@ files are named from the first pupil's number.
 If two lines give puzzles that land in the same square, the list is refused. Cut one of them back to
 a name, or a name and a level, and that pupil gets a new puzzle.
 
+Two things to watch for:
+- A newcomer may get a leaver's puzzle, so the answer on the leaver's old sheet would be right for
+  them. Above, Dev would get puzzle 51 if he were put on Ben's line.
+- A pack that's remade under new file names, as when the first pupil leaves, leaves the old pair of
+  files behind. Delete those yourself.
+
 ## How far you can trust it
 The proofs cover what the program works out. Putting that on the page is only tested: the words, the
 drawing, whose name a page bears and which file it goes in.
@@ -107,7 +114,8 @@ drawing, whose name a page bears and which file it goes in.
 
 **Proved,** for every class, once its list has been read. Reading each line's name, number and level,
 and which lines are refused, are only tested.
-- A class has 1 to 36 pupils, and no two have exactly the same name.
+- A class has 1 to 36 pupils, no two have the same name, and no name is blank. Which other spellings
+  count as the same name, and which characters count as blank, are only tested.
 - No two pupils in a pack have the same landing square.
 - A pack has every pupil, in order, each with the puzzle that their number and level make.
 - A pupil whose line gives a puzzle has that very puzzle.
@@ -142,9 +150,12 @@ two rules. If it failed, the program would stop without saving.
 - A kill, a power cut or a failing disk doesn't spoil the files of a puzzle or a pack that's being
   made again. Neither they nor a second run leave a pupils' file beside another pack's answers, though
   two runs only take turns on a disk that has locks.
+- A pack that can't be written in full leaves the old one as it was, and no stray file. If a later
+  step fails, the message says when the old pupils' file has gone.
+- A list gives the same pupils whichever line ends it has, and wherever blank lines are added.
 - The same number and level make the same puzzle after an update. Three whole puzzles, and the
   diaries of 350, are compared with the first version's.
-- A list without puzzle numbers gives each pupil the same puzzle as it did before lines could give
+- A class without puzzle numbers gives each pupil the same puzzle as it did before lines could give
   them, and a pack's printed lines make the same files again.
 - A first entry that gives the position away is rewritten, and not just dropped.
 - Nothing on the pupil's sheet but the diary's lines depends on the flight, and they name no place.
