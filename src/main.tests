@@ -2,9 +2,9 @@
 import sim
 import server/scenarios { CommandResult, read_file, run_command, write_file }
 import ./ink
+import ./marking
 import ./paper { Item }
-import ./pupil { Arrow, Chart }
-import ./working_sheet
+import ./pupil
 
 fn with_tool(scene: fn()) {
   scenarios.run(main, autostart: false, files: [("notes", "")], scene)
@@ -102,131 +102,14 @@ test "a folder that can't be made is reported, and nothing is called saved" with
   })
 }
 
-fn expect_pupil_agrees_with_key(sheet_svg: Str, key_svg: Str) {
-  (sheet, key) = (paper.read(sheet_svg), paper.read(key_svg))
-  map = pupil.read_map(sheet)
-  pictures = map.pictures()
-  diary = pupil.read_diary(sheet)
-  expect pupil.read_map(key).pictures() == pictures
-
-  after_first = pupil.solve(pictures, diary[..1])
-  expect Set.of(after_first.map((start, _) => start.square())).size > 1
-
-  journeys = pupil.solve(pictures, diary)
-  expect journeys.size == 1
-  start = journeys.keys()[0]
-  end = journeys[start]
-  [name] = map.words_in(end.square()) else panic("the landing place doesn't have one name")
-  expect key.any(text => text.words.contains("landed in square {map.reference(end)}, at {name}."))
-  expect key_svg.contains("It set out from {map.reference(start)}, facing {start.facing()}.")
-  expect pupil.read_map(key).words_in(end.square()) == [name]
-
-  stops = List.filled_by(diary.size, index => pupil.solve(pictures, diary[..index + 1])[start])
-  expect_diary_names_no_place(map, diary)
-  expect_route(pupil.read_map(key), stops)
-  expect pupil.read_map(key).arrows(key, "the real flock") == [start]
-  expect ink.hidden_pictures(pupil.read_map(key).items) == []
-  expect_worked_diary(key, map, diary, stops)
-  expect_panels(key, map, diary, stops)
-
-  // A4
-  for item in sheet + key {
-    expect 0.0 <= item.spot.x < 794.0 and 0.0 <= item.spot.y < 1123.0
-  }
-}
-
-fn expect_diary_names_no_place(map: Chart, diary: [Text]) {
-  words = diary.join(" ")
-  expect not words.bytes.any(byte => byte.is_digit())
-  for label in paper.texts(map.items) {
-    if label.words.size > 1 { expect not words.contains(label.words) }
-  }
-}
-
-// The line joins the stops. Each has its entry's number, except that the last has the plane.
-fn expect_route(map: Chart, stops: [Arrow]) {
-  expect map.route() == stops.map(stop => stop.square())
-  for index, stop in stops[..stops.size - 1] {
-    expect map.words_in(stop.square()).has("{index + 1}")
-  }
-
-  planes = map.items.filter(item => item.picture() == "plane")
-  expect planes.map(plane => map.arrow_at(plane.spot)) == stops.last_items(1)
-}
-
-fn expect_worked_diary(key: [Item], map: Chart, diary: [Text], stops: [Arrow]) {
-  headings = key.filter(item => item.words.contains(", facing ") and not item.words.ends_with("."))
-  expect headings.size == diary.size
-  for index, heading in headings.sorted_by(item => item.spot.y) {
-    expect pupil.number_beside(key, heading) == index + 1
-    expect heading.words == "{map.reference(stops[index])}, facing {stops[index].facing()}"
-    expect pupil.small_print_below(key, heading) == diary[index]
-  }
-}
-
-fn expect_panels(key: [Item], map: Chart, diary: [Text], stops: [Arrow]) {
-  pictures = map.pictures()
-  panels = paper.groups(key, "panel")
-  expect panels.size == diary.size
-  var before = Map<Arrow, Arrow>()
-  for index, panel in panels {
-    small_map = pupil.read_map(panel)
-    expect small_map.pictures() == pictures
-    expect not small_map.has_hidden_arrow()
-    expect small_map.reference(stops[index]) == map.reference(stops[index])
-
-    fitting = pupil.solve(pictures, diary[..index + 1])
-    flock = small_map.arrows(key, "the real flock")
-    drawn = flock + small_map.arrows(key, "also fits so far")
-    expect flock == [stops[index]]
-    expect drawn.size == fitting.size and Set.of(drawn) == Set.of(fitting.values())
-    expect panel.first_where(text => text.words.starts_with("{fitting.size} position"))
-        is some(count)
-      and pupil.number_beside(panel, count) == index + 1
-
-    before.retain((start, _) => not fitting.has(start))
-    named = panel.flat_map(text => text.words.words().map(word => "{word.trim_suffix(",")}"))
-    expect named.filter(word => word.ends_with(")")).sorted()
-      == before
-        .map((start, _) => "{map.reference(start)}({start.facing()[..1].upper_ascii()})")
-        .sorted()
-
-    // A journey that's ruled out is shown where its leg ended, unless that's off the map.
-    leg = diary[index].cut('.').0
-    expect Set.of(small_map.arrows(key, "ruled out by what the pilot saw"))
-      == Set.of(before.filter_map((_, now) => pupil.follow_sentence(pictures, now, leg)))
-
-    before = fitting
-  }
-}
-
-test "a pupil with only the printed sheet finds what the key shows" (number: u32, level: Level) {
-  set_time_limit(120s)  // An unlucky number needs many maps at the hard level.
-  puzzle = maker.make(number, level)
-  expect_pupil_agrees_with_key(
-    puzzle_sheet.draw(puzzle.land, puzzle.entries, number, level).xml(),
-    key_sheet.draw(puzzle, number, level).xml(),
-  )
-}
-
 test "a pupil can solve the files that the command saves" with scenarios {
   level = each("easy", "medium", "hard")
   with_tool(() => {
     expect run_command("sheets -n 4294967295 -l {level}").exit_code == 0
     sheet = read_file("sheets/flock-4294967295-{level}-puzzle.svg") else panic("there's no sheet")
     key = read_file("sheets/flock-4294967295-{level}-key.svg") else panic("there's no key")
-    expect_pupil_agrees_with_key(sheet, key)
+    marking.expect_pupil_agrees_with_key(sheet, key)
   })
-}
-
-test "no word or arrow is lost in what's painted under or over it" (number: u32, level: Level) {
-  set_time_limit(120s)  // An unlucky number needs many maps at the hard level.
-  puzzle = maker.make(number, level)
-  sheet = paper.read(puzzle_sheet.draw(puzzle.land, puzzle.entries, number, level).xml())
-  key = paper.read(key_sheet.draw(puzzle, number, level).xml())
-  expect ink.faint_words(sheet) == []
-  expect ink.faint_words(key) == []
-  expect ink.faint_arrows(key) == []
 }
 
 // A pack for a class.
@@ -529,11 +412,11 @@ test "what the teacher has under each name is right for the sheet with that name
       }
 
       expect_same_puzzle_as_alone(paper.read(sheet), name, number, level)
-      expect_pupil_agrees_with_key(sheet, key)
-      expect_empty_table(paper.read(sheet), paper.read(empty))
-      expect_filled_table(paper.read(sheet), paper.read(filled))
+      marking.expect_pupil_agrees_with_key(sheet, key)
+      marking.expect_empty_table(paper.read(sheet), paper.read(empty))
+      marking.expect_filled_table(paper.read(sheet), paper.read(filled))
       expect answers[index][..3] == [name, "{number}", level]
-      expect answers[index][3..] == pupils_answer(paper.read(sheet))
+      expect answers[index][3..] == marking.pupils_answer(paper.read(sheet))
     }
   })
 }
@@ -541,40 +424,6 @@ test "what the teacher has under each name is right for the sheet with that name
 const answer_titles: List<Text> = [
   "Name", "Number", "Level", "Landed in", "Place", "Start", "Heading",
 ]
-
-fn pupils_answer(sheet: [Item]) -> List<Text> {
-  map = pupil.read_map(sheet)
-  journeys = pupil.solve(map.pictures(), pupil.read_diary(sheet))
-  (start, end) = (journeys.keys()[0], journeys.values()[0])
-  [map.reference(end), map.words_in(end.square())[0], map.reference(start), start.facing()]
-}
-
-fn working_titles(sheet: [Item]) -> List<Text> {
-  List.filled_by(pupil.read_diary(sheet).size, index => "Entry {index + 1}")
-    + ["Why this start failed"]
-}
-
-fn expect_empty_table(sheet: [Item], empty: [Item]) {
-  (titles, starts) = (working_titles(sheet), pupil.fill_table(sheet).size)
-  expect empty.any(text => text.words == "{starts} starts fit entry 1.")
-  expect titles.all(title => empty.any(text => text.words == title))
-  rows = paper.groups(empty, "row")
-  expect rows.size == starts
-  expect rows.all(row => row.size == titles.size and row.all(item => item.get("fill") == "none"))
-}
-
-fn expect_filled_table(sheet: [Item], filled: [Item]) {
-  expect paper.table_under(working_titles(sheet), filled) == pupil.fill_table(sheet)
-}
-
-test "a pupil fills in the table just as the teacher's copy has it" (number: u32, level: Level) {
-  set_time_limit(120s)  // An unlucky number needs many maps at the hard level.
-  puzzle = maker.make(number, level)
-  expect_filled_table(
-    paper.read(puzzle_sheet.draw(puzzle.land, puzzle.entries, number, level).xml()),
-    paper.read(working_sheet.filled(puzzle, number, level, "Ann").xml()),
-  )
-}
 
 // The pupil's name is all that a pack adds to the sheet.
 fn expect_same_puzzle_as_alone(sheet: [Item], name: Str, number: Int, level: Str) {
