@@ -2,13 +2,10 @@
 import sim
 import server/scenarios { CommandResult, read_file, run_command, write_file }
 import ./ink
+import ./machine { files_in_folder, saved_file, with_tool }
 import ./marking
 import ./paper { Item }
 import ./pupil
-
-fn with_tool(scene: fn()) {
-  scenarios.run(main, autostart: false, files: [("notes", "")], scene)
-}
 
 test "the diary is as long as the level says" with scenarios {
   with_tool(() => {
@@ -34,7 +31,7 @@ test "both sheets show the number and level that make them again" with scenarios
   with_tool(() => {
     expect run_command("sheets -n {number} -l {level}").exit_code == 0
     for name in ["puzzle", "key"] {
-      svg = read_file("sheets/flock-{number}-{level}-{name}.svg") else panic("a file is missing")
+      svg = saved_file("sheets/flock-{number}-{level}-{name}.svg")
       expect paper.read(svg).any(item => item.words == "Puzzle {number}, {level}")
     }
   })
@@ -44,7 +41,7 @@ test "the command prints the sheet's diary and the files' names, and nothing els
   level = each("easy", "medium", "hard")
   with_tool(() => {
     outcome = run_command("sheets -n 1 -l {level}")
-    sheet = read_file("sheets/flock-1-{level}-puzzle.svg") else panic("there's no sheet")
+    sheet = saved_file("sheets/flock-1-{level}-puzzle.svg")
     var stdout = ""
     for index, line in pupil.read_diary(paper.read(sheet)) { stdout.add("{index + 1}. {line}\n") }
     stdout.add("Saved flock-1-{level}-puzzle.svg and flock-1-{level}-key.svg.\n")
@@ -95,7 +92,7 @@ test "a bad option is refused" with scenarios {
 }
 
 test "a folder that can't be made is reported, and nothing is called saved" with scenarios {
-  with_tool(() => {
+  with_tool([("notes", "")], () => {
     outcome = run_command("notes -n 7")
     expect (outcome.exit_code, outcome.stdout) == (1, "")
     expect outcome.stderr.starts_with("flock: \"notes\": ")
@@ -106,17 +103,15 @@ test "a pupil can solve the files that the command saves" with scenarios {
   level = each("easy", "medium", "hard")
   with_tool(() => {
     expect run_command("sheets -n 4294967295 -l {level}").exit_code == 0
-    sheet = read_file("sheets/flock-4294967295-{level}-puzzle.svg") else panic("there's no sheet")
-    key = read_file("sheets/flock-4294967295-{level}-key.svg") else panic("there's no key")
+    sheet = saved_file("sheets/flock-4294967295-{level}-puzzle.svg")
+    key = saved_file("sheets/flock-4294967295-{level}-key.svg")
     marking.expect_pupil_agrees_with_key(sheet, key)
   })
 }
 
 // A pack for a class.
 
-fn saved_pages(path: Str) -> List<Text> {
-  paper.pages(read_file(path) else panic("a file is missing"))
-}
+fn saved_pages(path: Str) -> List<Text> { paper.pages(saved_file(path)) }
 
 test "a pack prints who has which puzzle and the files' names, and nothing else" with scenarios {
   (path, list, options, stdout) = each(
@@ -381,10 +376,7 @@ fn expect_no_pack(list: Str, exit_code: Int, words: Str) {
   outcome = run_command("out --class {list} -n 1")
   expect (outcome.exit_code, outcome.stdout) == (exit_code, "")
   expect outcome.stderr.starts_with("flock: ") and outcome.stderr.contains(words)
-  for first in [1, 50, 4294967295] {  // The lists' first numbers.
-    expect read_file("out/7b-{first}-pupils.html") is none
-    expect read_file("out/7b-{first}-teacher.html") is none
-  }
+  expect files_in_folder("out") == []
 }
 
 test "what the teacher has under each name is right for the sheet with that name" with scenarios {
@@ -436,13 +428,9 @@ fn expect_same_puzzle_as_alone(sheet: [Item], name: Str, number: Int, level: Str
 }
 
 // Two lists whose packs have the same file names, but give Ann and Ben each other's puzzles.
+const two_lists: List<(Str, [u8])> = [("a/7b.txt", "Ann\nBen\n"), ("b/7b.txt", "Ben\nAnn\n")]
 const ann_first = "out --class a/7b.txt -n 3 -l easy"
 const ben_first = "out --class b/7b.txt -n 3 -l easy"
-
-fn with_two_lists(scene: fn()) {
-  files: List<(Str, [u8])> = [("a/7b.txt", "Ann\nBen\n"), ("b/7b.txt", "Ben\nAnn\n")]
-  scenarios.run(main, autostart: false, files: files, scene)
-}
 
 type SavedPack = (Text?, Text?)
 
@@ -463,7 +451,7 @@ fn prepare_to_replace_pack() -> (SavedPack, SavedPack) {
 
 test "no fault leaves a pupils' file beside another pack's answers" with scenarios {
   set_time_limit(120s)
-  with_two_lists(() => {
+  with_tool(two_lists, () => {
     (before, after) = prepare_to_replace_pack()
     var exit_code = 0
     simulate(() => { exit_code = run_command(ben_first).exit_code })
@@ -475,7 +463,7 @@ test "no fault leaves a pupils' file beside another pack's answers" with scenari
 
 test "no fault spoils a pack that's made again from the same list" with scenarios {
   set_time_limit(120s)
-  with_two_lists(() => {
+  with_tool(two_lists, () => {
     expect run_command(ann_first).exit_code == 0
     scenarios.check_all_or_nothing(ann_first)
   })
@@ -483,12 +471,12 @@ test "no fault spoils a pack that's made again from the same list" with scenario
 
 test "two runs at the same time don't mix their packs" with scenarios {
   set_time_limit(120s)
-  with_two_lists(() => scenarios.check_concurrent(ann_first, ben_first))
+  with_tool(two_lists, () => scenarios.check_concurrent(ann_first, ben_first))
 }
 
 test "a pack that can't be saved is reported, and nothing is called saved" with scenarios {
   name = each("7b-3-pupils.html", "7b-3-teacher.html")
-  with_two_lists(() => {
+  with_tool(two_lists, () => {
     write_file("out/{name}/notes", "")  // A folder takes its name.
     outcome = run_command(ann_first)
     expect (outcome.exit_code, outcome.stdout) == (1, "")
@@ -496,16 +484,10 @@ test "a pack that can't be saved is reported, and nothing is called saved" with 
   })
 }
 
-// Hidden files count too.
-fn files_in_folder() -> List<Text> {
-  paths = scenarios.main_host().edit_disk(disk => disk.files.keys())
-  paths.filter(path => path.starts_with("out/")).sorted()
-}
-
 const pack_paths: List<Text> = ["out/7b-3-pupils.html", "out/7b-3-teacher.html"]
 
 test "the old pack is kept if a new pupil makes the teacher's file too large" with scenarios {
-  with_two_lists(() => {
+  with_tool(two_lists, () => {
     expect run_command(ann_first).exit_code == 0
     before = saved_pack()
     teacher = before.1 else panic("there's no teacher's file")
@@ -514,20 +496,20 @@ test "the old pack is kept if a new pupil makes the teacher's file too large" wi
     outcome = run_command(ann_first)
     expect (outcome.exit_code, outcome.stdout) == (1, "")
     expect outcome.stderr.starts_with("flock: \"out/7b-3-teacher.html\": ")
-    expect files_in_folder() == pack_paths
+    expect files_in_folder("out") == pack_paths
     expect saved_pack() == before
   })
 }
 
 test "the old pack is kept wherever in the new files the disk fills up" with scenarios {
   set_time_limit(120s)
-  with_two_lists(() => {
+  with_tool(two_lists, () => {
     (before, after) = prepare_to_replace_pack()
     (some(pupils), some(teacher)) = after else panic("a file is missing")
     for room in [0, 1, pupils.size, teacher.size, pupils.size + teacher.size - 1] {
       scenarios.main_host().edit_disk(disk => { disk.free_bytes = room })
       expect run_command(ben_first).exit_code == 1
-      expect files_in_folder() == pack_paths
+      expect files_in_folder("out") == pack_paths
       expect saved_pack() == before
     }
   })
@@ -536,12 +518,12 @@ test "the old pack is kept wherever in the new files the disk fills up" with sce
 test "the old pack is kept if the disk only says that it's full when a new file is synced"
     with scenarios {
   sync = each(1, 2)
-  with_two_lists(() => {
+  with_tool(two_lists, () => {
     (before, _) = prepare_to_replace_pack()
     outcome =
       simulate(replay: "error(Disk.sync, {sync}, failed(full))", () => run_command(ben_first))
     expect outcome.exit_code == 1
-    expect files_in_folder() == pack_paths
+    expect files_in_folder("out") == pack_paths
     expect saved_pack() == before
   })
 }
@@ -549,7 +531,7 @@ test "the old pack is kept if the disk only says that it's full when a new file 
 test "whichever step fails, the message says so just when the old pupils' file has gone"
     with scenarios {
   set_time_limit(120s)
-  with_two_lists(() => {
+  with_tool(two_lists, () => {
     (before, _) = prepare_to_replace_pack()
 
     // A run that's killed can't say anything.
@@ -561,11 +543,11 @@ test "whichever step fails, the message says so just when the old pupils' file h
 
 test "whatever stops a save, the next run leaves just the new pack" with scenarios {
   set_time_limit(120s)
-  with_two_lists(() => {
+  with_tool(two_lists, () => {
     (_, after) = prepare_to_replace_pack()
     _ = simulate(() => run_command(ben_first))
     expect run_command(ben_first).exit_code == 0
-    expect files_in_folder() == pack_paths
+    expect files_in_folder("out") == pack_paths
     expect saved_pack() == after
   })
 }
