@@ -5,10 +5,9 @@ import ./machine { files_in_folder, saved_file, with_tool }
 import ./marking
 import ./paper { Item }
 
-fn saved_pages(path: Str) -> List<Text> { paper.pages(saved_file(path)) }
-
 test "a pack prints who has which puzzle and the files' names, and nothing else" with scenarios {
   (path, list, options, stdout) = each(
+    // The numbers count up, and skip a puzzle whose landing square is taken.
     (
       "7b.txt",
       "Ann Lee\nBen\nCara\nDev\nEve\n",
@@ -36,6 +35,7 @@ test "a pack prints who has which puzzle and the files' names, and nothing else"
 
         """,
     ),
+    // Names are printed as they're written, without the spaces and blank lines around them.
     (
       "lists/year8.txt",
       "\u{feff}  O'Neill, Zoë  \r\n\r\nSam & Jo <pair> :  EASY \r\nŁukasz",
@@ -75,16 +75,9 @@ test "a pack prints who has which puzzle and the files' names, and nothing else"
 
         """,
     ),
-  )
-  with_tool(() => {
-    write_file(path, list)
-    expect run_command("out --class {path} {options}") == CommandResult { stdout }
-  })
-}
-
-test "a pupil whose line gives a puzzle has it, whatever the options say" with scenarios {
-  (list, options, stdout) = each(
+    // A pupil whose line gives a puzzle has it, whatever the options say.
     (
+      "7b.txt",
       "Ann Lee: puzzle 50, hard\nCara: puzzle 54, easy\nDev: puzzle 55, medium\n",
       "",
       """
@@ -96,6 +89,7 @@ test "a pupil whose line gives a puzzle has it, whatever the options say" with s
         """,
     ),
     (
+      "7b.txt",
       """
         Ann Lee: puzzle 50, hard
         Ben: puzzle 51, medium
@@ -118,8 +112,9 @@ test "a pupil whose line gives a puzzle has it, whatever the options say" with s
         """,
     ),
     (
+      "7b.txt",
       "Ann Lee\nBen: puzzle 50, hard\nCara\nDev: puzzle 2, medium\n",
-      " --number 4 --level easy",
+      "--number 4 --level easy",
       """
         Ann Lee: puzzle 4, easy
         Ben: puzzle 50, hard
@@ -130,8 +125,9 @@ test "a pupil whose line gives a puzzle has it, whatever the options say" with s
         """,
     ),
     (
+      "7b.txt",
       "  O'Neill, Zoë :  PUZZLE  4294967295 ,Medium \r\n\r\nŁukasz\r\n",
-      " --number 7 --level easy",
+      "--number 7 --level easy",
       """
         O'Neill, Zoë: puzzle 4294967295, medium
         Łukasz: puzzle 0, easy
@@ -140,8 +136,9 @@ test "a pupil whose line gives a puzzle has it, whatever the options say" with s
         """,
     ),
     (
+      "7b.txt",
       "New\nAnn: puzzle 7, easy\n",  // Easy 5 lands in the same square as easy 7.
-      " --number 5 --level easy",
+      "--number 5 --level easy",
       """
         New: puzzle 6, easy
         Ann: puzzle 7, easy
@@ -151,44 +148,22 @@ test "a pupil whose line gives a puzzle has it, whatever the options say" with s
     ),
   )
   with_tool(() => {
-    write_file("7b.txt", list)
-    expect run_command("out --class 7b.txt{options}") == CommandResult { stdout }
+    write_file(path, list)
+    expect run_command("out --class {path} {options}".trim()) == CommandResult { stdout }
   })
 }
 
-test "printed lines remake the same pack, and the others keep their pages if the list changes"
-    with scenarios {
-  with_tool(() => {
-    write_file("7b.txt", "O'Neill, Zoë: medium\nBen\nSam & Jo <pair>\nDev\n")
-    printed = run_command("old --class 7b.txt -n 4 -l easy").stdout
-    [zoe, _, sam, dev, _] = printed.lines() else panic("there isn't a line for each pupil")
-    write_file("7b.txt", printed.cut_text("Saved").0)
-    expect run_command("same --class 7b.txt -n 9 -l hard").stdout == printed
-    write_file("7b.txt", "{zoe}\nNew: easy\n{dev}\n{sam}\n")
-    expect run_command("new --class 7b.txt").exit_code == 0
-    for (file, first_page) in [("7b-4-pupils.html", 0), ("7b-4-teacher.html", 1)] {
-      expect read_file("same/{file}") == read_file("old/{file}")
-      before = saved_pages("old/{file}")[first_page..]
-      after = saved_pages("new/{file}")[first_page..]
-      expect after[..2] == before[..2] and after[4..] == before[6..] + before[4..6]
-    }
-  })
+fn expect_no_pack(list: Str, exit_code: Int, words: Str) {
+  outcome = run_command("out --class {list} -n 1")
+  expect (outcome.exit_code, outcome.stdout) == (exit_code, "")
+  expect outcome.stderr.starts_with("flock: ") and outcome.stderr.contains(words)
+  expect files_in_folder("out") == []
 }
 
-test "two given puzzles that land together are refused, without naming the square" with scenarios {
-  with_tool(() => {
-    write_file("7b.txt", "Ann: puzzle 1, easy\nBen: puzzle 50, hard\n\nCara: puzzle 52, easy\n")
-    expect_no_pack(
-      "7b.txt",
-      2,
-      "flock: line 4 of the class list: its puzzle lands in the same square as the one on line 2, so give one of them just a name, or a name and a level\n",
-    )
-  })
-}
-
-test "a bad list is refused by its first bad line, and nothing is saved" with scenarios {
+test "a bad list is refused with its reason, and nothing is saved" with scenarios {
   crowd = List.filled_by(37, index => "Pupil {index + 1}\n").join("")
   (list, words) = each(
+    // The first bad line is named.
     ("Ann\n\nBen: hrad\nAnn\n", "line 3 "),
     ("Ann: easy\nBen\nCara\n  Ann : hard\n", "line 4 "),
     ("Ann Lee: puzzle 4294967295, easy\nBen: puzzle 4294967296, easy\n", "line 2 "),
@@ -205,21 +180,17 @@ test "a bad list is refused by its first bad line, and nothing is saved" with sc
     ),
     (crowd, "line 37 "),
     ("\n", "no pupils"),
-  )
-  with_tool(() => {
-    write_file("7b.txt", list)
-    expect_no_pack("7b.txt", 2, words)
-  })
-}
-
-test "a puzzle or a level without its colon is refused, and the right form is shown"
-    with scenarios {
-  (list, words) = each(
+    // A puzzle or a level has lost its colon, and the right form is shown.
     ("Ann Lee puzzle 50, hard\nBen: puzzle 51, medium\n", "colon"),
     ("Cara, puzzle 54: easy\n", "\"Ann Lee: puzzle 50, hard\""),
     ("Ann Lee,hard\n", "\"Ann Lee: hard\""),
     ("Tom Hard\nSmith, Hardy\nAnn Lee\t Easy\nBen,hard\n", "line 3 "),
     ("Alexandra Montgomery-Smythe puzzle 50, medium\n", "colon"),  // It's over 40 characters too.
+    // Two given puzzles land together, and the square isn't named.
+    (
+      "Ann: puzzle 1, easy\nBen: puzzle 50, hard\n\nCara: puzzle 52, easy\n",
+      "flock: line 4 of the class list: its puzzle lands in the same square as the one on line 2, so give one of them just a name, or a name and a level\n",
+    ),
   )
   with_tool(() => {
     write_file("7b.txt", list)
@@ -255,11 +226,25 @@ test "any list with a zero byte is unreadable, even after a bad line" (
   })
 }
 
-fn expect_no_pack(list: Str, exit_code: Int, words: Str) {
-  outcome = run_command("out --class {list} -n 1")
-  expect (outcome.exit_code, outcome.stdout) == (exit_code, "")
-  expect outcome.stderr.starts_with("flock: ") and outcome.stderr.contains(words)
-  expect files_in_folder("out") == []
+fn saved_pages(path: Str) -> List<Text> { paper.pages(saved_file(path)) }
+
+test "printed lines remake the same pack, and the others keep their pages if the list changes"
+    with scenarios {
+  with_tool(() => {
+    write_file("7b.txt", "O'Neill, Zoë: medium\nBen\nSam & Jo <pair>\nDev\n")
+    printed = run_command("old --class 7b.txt -n 4 -l easy").stdout
+    [zoe, _, sam, dev, _] = printed.lines() else panic("there isn't a line for each pupil")
+    write_file("7b.txt", printed.cut_text("Saved").0)
+    expect run_command("same --class 7b.txt -n 9 -l hard").stdout == printed
+    write_file("7b.txt", "{zoe}\nNew: easy\n{dev}\n{sam}\n")
+    expect run_command("new --class 7b.txt").exit_code == 0
+    for (file, first_page) in [("7b-4-pupils.html", 0), ("7b-4-teacher.html", 1)] {
+      expect read_file("same/{file}") == read_file("old/{file}")
+      before = saved_pages("old/{file}")[first_page..]
+      after = saved_pages("new/{file}")[first_page..]
+      expect after[..2] == before[..2] and after[4..] == before[6..] + before[4..6]
+    }
+  })
 }
 
 test "what the teacher has under each name is right for the sheet with that name" with scenarios {
