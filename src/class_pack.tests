@@ -75,6 +75,19 @@ test "a pack prints who has which puzzle and the files' names, and nothing else"
 
         """,
     ),
+    // Accents don't lengthen a name, and a name can't send the terminal a command.
+    (
+      "7b.txt",
+      "{"e\u{308}".repeat(40)}\nBen\u{1b}[2J\nCara\tLee\n",
+      "--number 1 --level easy",
+      """
+        {"e\u{308}".repeat(40)}: puzzle 1, easy
+        Ben\u{fffd}[2J: puzzle 2, easy
+        Cara\tLee: puzzle 3, easy
+        Saved 7b-1-pupils.html and 7b-1-teacher.html.
+
+        """,
+    ),
     // A pupil whose line gives a puzzle has it, whatever the options say.
     (
       "7b.txt",
@@ -146,6 +159,17 @@ test "a pack prints who has which puzzle and the files' names, and nothing else"
 
         """,
     ),
+    (
+      "7b.maps.txt",
+      "New\nAnn:puzzle007,easy\n",
+      "--number 5 --level easy",
+      """
+        New: puzzle 6, easy
+        Ann: puzzle 7, easy
+        Saved 7b.maps-6-pupils.html and 7b.maps-6-teacher.html.
+
+        """,
+    ),
   )
   with_tool(() => {
     write_file(path, list)
@@ -179,14 +203,19 @@ test "a bad list is refused with its reason, and nothing is saved" with scenario
       "line 4 ",
     ),
     (crowd, "line 37 "),
+    ("Ann: puzzle 50, hard\n\nBen: puzzle 52, easy\nCara: hrad\n", "line 4 "),  // Not the clash.
+    // Every line is blank.
     ("\n", "no pupils"),
+    ("\u{feff} \r\n\u{200b}\n", "no pupils"),
     // A puzzle or a level has lost its colon, and the right form is shown.
     ("Ann Lee puzzle 50, hard\nBen: puzzle 51, medium\n", "colon"),
     ("Cara, puzzle 54: easy\n", "\"Ann Lee: puzzle 50, hard\""),
     ("Ann Lee,hard\n", "\"Ann Lee: hard\""),
     ("Tom Hard\nSmith, Hardy\nAnn Lee\t Easy\nBen,hard\n", "line 3 "),
     ("Alexandra Montgomery-Smythe puzzle 50, medium\n", "colon"),  // It's over 40 characters too.
+    ("Ann\nAlexandra Montgomery-Smythe puzzle 50, medium: hrad\n", "needs a colon"),
     // Two given puzzles land together, and the square isn't named.
+    ("Ann: puzzle 50, hard\n\nBen: puzzle 52, easy\n", "same square"),
     (
       "Ann: puzzle 1, easy\nBen: puzzle 50, hard\n\nCara: puzzle 52, easy\n",
       "flock: line 4 of the class list: its puzzle lands in the same square as the one on line 2, so give one of them just a name, or a name and a level\n",

@@ -48,6 +48,40 @@ test "the command prints the sheet's diary and the files' names, and nothing els
   })
 }
 
+test "the first and the last number print their diaries" with scenarios {
+  (arguments, stdout) = each(
+    (
+      "term/one -n 0",
+      """
+        1. We took off. Below us was a wood. On our left was a village.
+        2. We kept straight on and flew three squares. To the south were open fields.
+        3. We turned left and flew one square. On our left was a wood.
+        4. We turned left and flew three squares. To the north was a pine wood.
+        5. We kept straight on and flew two squares. On our right was a village.
+        6. We turned right, flew one square and landed. To the west was a village with a windmill.
+        Saved flock-0-medium-puzzle.svg and flock-0-medium-key.svg.
+
+        """,
+    ),
+    (
+      "out -n 4294967295 -l hard",
+      """
+        1. We took off. Below us was a lake. On our left was a village.
+        2. We turned left and flew one square. To the west was a lake.
+        3. We kept straight on and flew one square. On our left were open fields.
+        4. We turned left and flew one square. To the south-west was a village.
+        5. We turned left and flew two squares. On our left was a lake with a boat.
+        6. We turned right and flew one square. My compass showed we were facing north.
+        7. We turned right and flew three squares. On our left was a village with a church.
+        8. We turned left, flew three squares and landed. To the south-east was an oak wood.
+        Saved flock-4294967295-hard-puzzle.svg and flock-4294967295-hard-key.svg.
+
+        """,
+    ),
+  )
+  with_tool(() => { expect run_command(arguments) == CommandResult { stdout } })
+}
+
 test "making a puzzle again replaces its files with just what was drawn" with scenarios {
   puzzle = maker.make(3, :easy)
   with_tool(() => {
