@@ -4,7 +4,7 @@ import ./tracker
 import ./wording
 
 test "every entry rules something out, and only the last leaves one" (number: u32, level: Level) {
-  set_time_limit(120s)  // An unlucky number needs many maps at the hard level.
+  set_time_limit(120s)
   puzzle = make(number, level)
   expect puzzle.entries.size == level.legs + 1
   counts = List.filled_by(
@@ -17,7 +17,7 @@ test "every entry rules something out, and only the last leaves one" (number: u3
 }
 
 test "every diary practices left, right and the compass" (number: u32, level: Level) {
-  set_time_limit(120s)  // An unlucky number needs many maps at the hard level.
+  set_time_limit(120s)
   entries = make(number, level).entries
   turns = entries.filter_map(entry => entry.leg?.turn)
   sightings = entries.flat_map(entry => entry.sightings)
@@ -38,7 +38,7 @@ test "a number always makes the same puzzle, and the next makes another" {
 }
 
 test "a flight covers some ground, and never crosses its own track" (number: u32, level: Level) {
-  set_time_limit(120s)  // An unlucky number needs many maps at the hard level.
+  set_time_limit(120s)
   puzzle = make(number, level)
   var position = copy puzzle.start, track: List<grid.Square> = [puzzle.start.square]
   for leg in puzzle.entries.filter_map(entry => entry.leg) {
@@ -58,7 +58,7 @@ test "a diary goes from landmark to landmark, in short and varied entries" (
   number: u32,
   level: Level,
 ) {
-  set_time_limit(120s)  // An unlucky number needs many maps at the hard level.
+  set_time_limit(120s)
   puzzle = make(number, level)
   names = story.place_names(puzzle.land, number)
   expect names.has(puzzle.start.square) and names.has(puzzle.landing.square)

@@ -9,7 +9,7 @@ import ./puzzle_sheet
 import ./working_sheet
 
 test "a pupil with only the printed sheet finds what the key shows" (number: u32, level: Level) {
-  set_time_limit(120s)  // An unlucky number needs many maps at the hard level.
+  set_time_limit(120s)
   puzzle = maker.make(number, level)
   expect_pupil_agrees_with_key(
     puzzle_sheet.draw(puzzle.land, puzzle.entries, number, level).xml(),
@@ -18,7 +18,7 @@ test "a pupil with only the printed sheet finds what the key shows" (number: u32
 }
 
 test "a pupil fills in the table just as the teacher's copy has it" (number: u32, level: Level) {
-  set_time_limit(120s)  // An unlucky number needs many maps at the hard level.
+  set_time_limit(120s)
   puzzle = maker.make(number, level)
   expect_filled_table(
     paper.read(puzzle_sheet.draw(puzzle.land, puzzle.entries, number, level).xml()),
@@ -27,7 +27,7 @@ test "a pupil fills in the table just as the teacher's copy has it" (number: u32
 }
 
 test "no word or arrow is lost in what's painted under or over it" (number: u32, level: Level) {
-  set_time_limit(120s)  // An unlucky number needs many maps at the hard level.
+  set_time_limit(120s)
   puzzle = maker.make(number, level)
   sheet = paper.read(puzzle_sheet.draw(puzzle.land, puzzle.entries, number, level).xml())
   key = paper.read(key_sheet.draw(puzzle, number, level).xml())

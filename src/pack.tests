@@ -26,7 +26,7 @@ test "0 comes after the largest number" {
 
 // Easy puzzles are quick to make, and often share a landing square.
 test "a number is skipped just when its landing square is taken" (first: u32, level: Level) {
-  set_time_limit(120s)  // An unlucky number needs many maps at the hard level.
+  set_time_limit(120s)
   levels: List<Level> = [:easy, :easy, level, :easy, :easy, :easy, :easy]
   var number = first, taken = Set<Text>(), expected = List<u32>()
   while expected.size < levels.size {
