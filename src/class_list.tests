@@ -6,22 +6,25 @@ fn message_for(list: Str) -> Text {
   ""
 }
 
-test "a pupil has their own level, in any letter case, or else the usual one" {
-  expect parse("Ann Lee: hard\nBen\nCara:eAsY\n", :medium) == [
-    Pupil { line_number: 1, name: "Ann Lee", level: :hard },
-    Pupil { line_number: 2, name: "Ben", level: :medium },
-    Pupil { line_number: 3, name: "Cara", level: :easy },
-  ]
+table Space | text: Str {
+  plain     | " "
+  no_break  | "\u{a0}"
+  wide      | "\u{3000}"
 }
 
-test "names are kept as written, without the spaces, line ends and byte order mark around them" {
-  expect names("\u{feff}  O'Neill, Zoë  \r\n\r\n \t\nSam & Jo <pair> :  EASY \r\n\tŁukasz\u{a0}")
-    == ["O'Neill, Zoë", "Sam & Jo <pair>", "Łukasz"]
+fn spaces(gap: [Space]) -> Text { gap.map(space => space.text).join("") }
+
+table Invisible      | text: Str {
+  zero_width_space   | "\u{200b}"
+  byte_order_mark    | "\u{feff}"
+  soft_hyphen        | "\u{ad}"
+  direction_mark     | "\u{200f}"
+  grapheme_joiner    | "\u{34f}"
+  hangul_filler      | "\u{3164}"
+  variation_selector | "\u{e0100}"
 }
 
-test "a carriage return alone ends a line" {
-  expect names("Ann\rBen\rCara\r") == ["Ann", "Ben", "Cara"]
-}
+// Lines, and blank ones.
 
 table LineEnd | text: Str {
   cr          | "\r"
@@ -31,6 +34,10 @@ table LineEnd | text: Str {
 
 type Line = blank(List<Space>) | pupil
 type Lines = List<(Line, LineEnd)> where it.size < 36
+
+test "a carriage return alone ends a line" {
+  expect names("Ann\rBen\rCara\r") == ["Ann", "Ben", "Cara"]
+}
 
 test "line ends and blank lines change nothing but the lines' numbers" (lines: Lines) {
   var list = "", line_number = 1, pupils = List<Pupil>()
@@ -53,25 +60,138 @@ test "line ends and blank lines change nothing but the lines' numbers" (lines: L
   expect message_for("{list}Last: hrad").starts_with("line {line_number} ")
 }
 
+expect names("Ann\n\u{200b} : hard\n") fails :bad_line(2, :empty_name)
+
+test "what can't be seen is a blank line, or a missing name" (parts: List<(Invisible, Space?)>) {
+  unseen = parts.map(((hidden, space)) => "{hidden.text}{space?.text else ""}").join("")
+  expect names("{unseen}\nAnn\n{unseen}\nBen\n{unseen}") == ["Ann", "Ben"]
+  expect names("Ann\n{unseen}: hard") fails :bad_line(2, :empty_name)
+  expect names(unseen) fails :no_pupils
+}
+
+test "the first bad line is named, counting blank ones" {
+  expect names("Ann\n\nBen: hrad\nAnn\n") fails :bad_line(3, :unknown_level)
+  expect names("\u{feff}\r\n : easy\r\nBen: hrad") fails :bad_line(2, :empty_name)
+}
+
+fn shows(letter: Char) -> Bool {
+  not letter.is_space() and not unicode.is_default_ignorable(letter)
+}
+
+test "any text is refused, or gives a pupil for each line that isn't blank" (list: Text) {
+  found = names("Ann\n{list}") catch _ { return }
+  lines = list.split_in(ascii_set("\r\n"))
+  expect found.size == 1 + lines.count(line => line.chars.any(letter => shows(letter)))
+}
+
+// A name.
+
+test "names are kept as written, without the spaces, line ends and byte order mark around them" {
+  expect names("\u{feff}  O'Neill, Zoë  \r\n\r\n \t\nSam & Jo <pair> :  EASY \r\n\tŁukasz\u{a0}")
+    == ["O'Neill, Zoë", "Sam & Jo <pair>", "Łukasz"]
+}
+
+test "a name may have 40 characters, however many bytes or accents they take" {
+  letter = each("W", "ë", "e\u{308}", "王")
+  expect names(" {letter.repeat(40)} : hard") == [letter.repeat(40)]
+  expect names(letter.repeat(41)) fails :bad_line(1, :long_name)
+}
+
+// A lost colon.
+
+table Joint | text: Str | parts_columns: Bool {
+  nothing   | ""        | false
+  dash      | "–"       | false
+  comma     | ","       | true
+  semicolon | ";"       | true
+  tab       | "\t"      | true
+}
+
+// Each bit of `capitals` is for one letter.
+fn in_mixed_case(word: Str, capitals: u8) -> Text {
+  var mixed = ""
+  for index in 0..word.size {
+    letter = word[index..index + 1]
+    mixed.add(if ((capitals >> index) & 1) == 1 { letter.upper_ascii() } else { letter })
+  }
+
+  mixed
+}
+
+fn asks_for_colon(line: Str) -> Bool { message_for(line).contains("a colon") }
+
+fn expect_read_as_name(line: Str, name: Str) {
+  if name.char_count() <= 40 {
+    expect names(line) == [name]
+  } else {
+    expect names(line) fails :bad_line(1, :long_name)
+  }
+}
+
+expect names("Ann puzzle 50, hard") fails :bad_line(1, :missing_colon)
+
+test "a puzzle is never taken for part of a name" (
+  joint: Joint,
+  gaps: [List<Space>; 2],
+  capitals: u8,
+  number: u32,
+) {
+  puzzle = "{spaces(gaps[0])}{in_mixed_case("puzzle", capitals)}{spaces(gaps[1])}{number}"
+  for name in ["Zoë", "Lee, Ann", "Puzzle", "Puzzle 1"] {
+    for rest in ["", ", hard", ": easy", ": puzzle 7, easy"] {
+      expect asks_for_colon("{name}{joint.text}{puzzle}{rest}")
+    }
+  }
+
+  expect_read_as_name(puzzle, unicode.trim(puzzle))
+}
+
+test "a level is part of a name just when it isn't in a column of its own" (
+  joint: Joint,
+  gaps: [List<Space>; 3],
+  capitals: u8,
+  level: Level,
+) {
+  ending = "{spaces(gaps[0])}{joint.text}{spaces(gaps[1])}{in_mixed_case(level.name, capitals)}"
+  for name in ["Zoë", "Lee, Ann", "Ann\tLee"] {
+    for rest in ["", ": easy", ": puzzle 7, easy"] {
+      line = "{name}{ending}{spaces(gaps[2])}{rest}"
+      if joint.parts_columns {
+        expect asks_for_colon(line)
+      } else {
+        expect_read_as_name(line, "{name}{ending}")
+      }
+    }
+  }
+}
+
+test "a name that only comes close to a puzzle or a level is kept" {
+  name = each(
+    "Tom Hard",
+    "Smith, Hardy",
+    "Smith, Richard",
+    "Hard",
+    "Hard, Tom",
+    "Lee, Easy Ann",
+    "Ann Puzzle",
+    "Ann Puzzles 2",
+    "Ann Puzzle, 2",
+    "\u{feff}Puzzle 1",
+    "Name,Level",
+  )
+  expect names("Ben\n\t{name}\t") == ["Ben", name]
+}
+
+// Repeated names.
+
 test "a repeat is refused, but letter case and inner spaces tell names apart" {
   expect names("Ann Lee\nann lee\nAnn  Lee").size == 3
   expect names("Ann: easy\nBen\nCara\n  Ann : hard\n") fails :bad_line(4, :repeated_name)
 }
 
-test "a name that looks like an earlier one, or can't be seen, is refused" {
+test "a name that looks like an earlier one is refused" {
   expect names("Zoë\nBen\n\u{feff} Zoe\u{308}: easy\n") fails :bad_line(3, :repeated_name)
   expect names("\u{feff}Ann\n\u{feff}Ann\n") fails :bad_line(2, :repeated_name)
-  expect names("Ann\n\u{200b} : hard\n") fails :bad_line(2, :empty_name)
-}
-
-table Invisible      | text: Str {
-  zero_width_space   | "\u{200b}"
-  byte_order_mark    | "\u{feff}"
-  soft_hyphen        | "\u{ad}"
-  direction_mark     | "\u{200f}"
-  grapheme_joiner    | "\u{34f}"
-  hangul_filler      | "\u{3164}"
-  variation_selector | "\u{e0100}"
 }
 
 // Names that a reader can tell apart, each with two spellings that they can't.
@@ -111,16 +231,26 @@ test "a name is a repeat just when it's the same person's, and is kept as writte
   }
 }
 
-test "what can't be seen is a blank line, or a missing name" (parts: List<(Invisible, Space?)>) {
-  unseen = parts.map(((hidden, space)) => "{hidden.text}{space?.text else ""}").join("")
-  expect names("{unseen}\nAnn\n{unseen}\nBen\n{unseen}") == ["Ann", "Ben"]
-  expect names("Ann\n{unseen}: hard") fails :bad_line(2, :empty_name)
-  expect names(unseen) fails :no_pupils
+// The class's size.
+
+test "a class may have 36 pupils" {
+  full = List.filled_by(36, index => "Pupil {index}\n\n").join("")
+  expect names(full).size == 36
+  expect names("{full}One more") fails :bad_line(73, :too_many_pupils)
 }
 
-test "the first bad line is named, counting blank ones" {
-  expect names("Ann\n\nBen: hrad\nAnn\n") fails :bad_line(3, :unknown_level)
-  expect names("\u{feff}\r\n : easy\r\nBen: hrad") fails :bad_line(2, :empty_name)
+test "a list without pupils is refused" {
+  expect names(each("", "\u{feff}", " \r\n\n")) fails :no_pupils
+}
+
+// What follows the colon.
+
+test "a pupil has their own level, in any letter case, or else the usual one" {
+  expect parse("Ann Lee: hard\nBen\nCara:eAsY\n", :medium) == [
+    Pupil { line_number: 1, name: "Ann Lee", level: :hard },
+    Pupil { line_number: 2, name: "Ben", level: :medium },
+    Pupil { line_number: 3, name: "Cara", level: :easy },
+  ]
 }
 
 test "all that follows the first colon has to be a level, if it isn't a puzzle" {
@@ -178,119 +308,16 @@ test "a puzzle needs its word, its number, a comma and its level, and nothing mo
   expect names("Ann: {words}") fails :bad_line(1, :bad_puzzle)
 }
 
-expect names("Ann puzzle 50, hard") fails :bad_line(1, :missing_colon)
+// A line with several mistakes.
 
-table Joint | text: Str | parts_columns: Bool {
-  nothing   | ""        | false
-  dash      | "–"       | false
-  comma     | ","       | true
-  semicolon | ";"       | true
-  tab       | "\t"      | true
-}
-
-table Space | text: Str {
-  plain     | " "
-  no_break  | "\u{a0}"
-  wide      | "\u{3000}"
-}
-
-fn spaces(gap: [Space]) -> Text { gap.map(space => space.text).join("") }
-
-// Each bit of `capitals` is for one letter.
-fn in_mixed_case(word: Str, capitals: u8) -> Text {
-  var mixed = ""
-  for index in 0..word.size {
-    letter = word[index..index + 1]
-    mixed.add(if ((capitals >> index) & 1) == 1 { letter.upper_ascii() } else { letter })
-  }
-
-  mixed
-}
-
-fn asks_for_colon(line: Str) -> Bool { message_for(line).contains("a colon") }
-
-fn expect_read_as_name(line: Str, name: Str) {
-  if name.char_count() <= 40 {
-    expect names(line) == [name]
-  } else {
-    expect names(line) fails :bad_line(1, :long_name)
-  }
-}
-
-test "a puzzle is never taken for part of a name" (
-  joint: Joint,
-  gaps: [List<Space>; 2],
-  capitals: u8,
-  number: u32,
-) {
-  puzzle = "{spaces(gaps[0])}{in_mixed_case("puzzle", capitals)}{spaces(gaps[1])}{number}"
-  for name in ["Zoë", "Lee, Ann", "Puzzle", "Puzzle 1"] {
-    for rest in ["", ", hard", ": easy", ": puzzle 7, easy"] {
-      expect asks_for_colon("{name}{joint.text}{puzzle}{rest}")
-    }
-  }
-
-  expect_read_as_name(puzzle, unicode.trim(puzzle))
-}
-
-test "a level is part of a name just when it isn't in a column of its own" (
-  joint: Joint,
-  gaps: [List<Space>; 3],
-  capitals: u8,
-  level: Level,
-) {
-  ending = "{spaces(gaps[0])}{joint.text}{spaces(gaps[1])}{in_mixed_case(level.name, capitals)}"
-  for name in ["Zoë", "Lee, Ann", "Ann\tLee"] {
-    for rest in ["", ": easy", ": puzzle 7, easy"] {
-      line = "{name}{ending}{spaces(gaps[2])}{rest}"
-      if joint.parts_columns {
-        expect asks_for_colon(line)
-      } else {
-        expect_read_as_name(line, "{name}{ending}")
-      }
-    }
-  }
-}
-
-test "a name that only comes close to a puzzle or a level is kept" {
-  name = each(
-    "Tom Hard",
-    "Smith, Hardy",
-    "Smith, Richard",
-    "Hard",
-    "Hard, Tom",
-    "Lee, Easy Ann",
-    "Ann Puzzle",
-    "Ann Puzzles 2",
-    "Ann Puzzle, 2",
-    "\u{feff}Puzzle 1",
-    "Name,Level",
+test "the name is checked first, then its place in the class, and then what follows the colon" {
+  full = List.filled_by(36, index => "Pupil {index}\n").join("")
+  (name, expected) = each(
+    ("", Mistake.empty_name),
+    ("{"W".repeat(41)},hard", Mistake.missing_colon),
+    ("W".repeat(41), Mistake.long_name),
+    ("Pupil 0", Mistake.repeated_name),
+    ("One more", Mistake.too_many_pupils),
   )
-  expect names("Ben\n\t{name}\t") == ["Ben", name]
-}
-
-test "a name may have 40 characters, however many bytes or accents they take" {
-  letter = each("W", "ë", "e\u{308}", "王")
-  expect names(" {letter.repeat(40)} : hard") == [letter.repeat(40)]
-  expect names(letter.repeat(41)) fails :bad_line(1, :long_name)
-}
-
-test "a class may have 36 pupils" {
-  full = List.filled_by(36, index => "Pupil {index}\n\n").join("")
-  expect names(full).size == 36
-  expect names("{full}One more") fails :bad_line(73, :too_many_pupils)
-}
-
-test "a list without pupils is refused" {
-  expect names(each("", "\u{feff}", " \r\n\n")) fails :no_pupils
-}
-
-fn shows(letter: Char) -> Bool {
-  not letter.is_space() and not unicode.is_default_ignorable(letter)
-}
-
-test "any text is refused, or gives a pupil for each line that isn't blank" (list: Text) {
-  found = names("Ann\n{list}") catch _ { return }
-  lines = list.split_in(ascii_set("\r\n"))
-  expect found.size == 1 + lines.count(line => line.chars.any(letter => shows(letter)))
+  expect names("{full}{name}: hrad") fails :bad_line(37, mistake) and mistake == expected
 }
