@@ -2,6 +2,7 @@
 // "Ann Lee: puzzle 50, hard".
 import unicode
 import ./level { Level }
+import ./visible { as_seen, looks_blank }
 
 // An easy map has this many squares, so another pupil might have none left to land in.
 pub const max_pupils = 36
@@ -49,8 +50,10 @@ pub fn parse(list: Str, usual_level: Level) -> List<Pupil> {
     every pupil in result { not looks_blank(pupil.name) }
   }
 
-  with_lf_ends = list.replace("\r\n", "\n").replace("\r", "\n")
+  // A letter can carry any number of accents, so as_seen can be slow. names_seen keeps its answer
+  // for each pupil, to save working that out again for every later line.
   var pupils = List<Pupil>(), names_seen = List<Text>()
+  with_lf_ends = list.replace("\r\n", "\n").replace("\r", "\n")
   for index, line in with_lf_ends.lines() {  // This drops a leading byte order mark.
     invariant names_seen == pupils.map(earlier => as_seen(earlier.name))
 
@@ -67,46 +70,41 @@ pub fn parse(list: Str, usual_level: Level) -> List<Pupil> {
   pupils
 }
 
+// Only a line's first mistake is reported, so the order of these steps decides the message. It has
+// to be a name before it's compared with the others, and what follows the colon only matters once
+// the pupil can join the class.
 fn next_pupil(line: Str, line_number: Int, usual_level: Level, names_seen: [Text]) -> Pupil {
   (before_colon, after_colon) = line.cut(':')
-  name = unicode.trim(before_colon)
-  if looks_blank(name) { fail Mistake.empty_name }
-  if has_puzzle_after_start(name) or ends_with_level_column(name) { fail Mistake.missing_colon }
-  if unicode.grapheme_count(name) > max_name_length { fail Mistake.long_name }
-  if names_seen.has(as_seen(name)) { fail Mistake.repeated_name }
-  if names_seen.size >= max_pupils { fail Mistake.too_many_pupils }
-
+  name = read_name(before_colon)
+  check_can_join(name, names_seen)
   written = after_colon else return Pupil { line_number, name, level: usual_level }
-  words = unicode.trim(written).lower_ascii()
-  if Level.from_name(words) is some(level) { return Pupil { line_number, name, level } }
-  if not looks_like_puzzle(words) { fail Mistake.unknown_level }
-  (number, level) = parse_puzzle(words) else fail Mistake.bad_puzzle
+  (number, level) = read_level_or_puzzle(written)
   Pupil { line_number, name, level, number }
 }
 
-fn leaves_no_mark(letter: Char) -> Bool {
-  letter.is_space() or unicode.is_default_ignorable(letter)
-}
-
-fn looks_blank(text: Str) -> Bool { text.chars.all(letter => leaves_no_mark(letter)) }
-
-// What names are compared by. Invisible characters go first, since one can come between a letter
-// and its accent.
-fn as_seen(name: Str) -> Text {
-  var visible = ""
-  for letter in name.chars {
-    if not unicode.is_default_ignorable(letter) { visible.push_char(letter) }
-  }
-
-  unicode.nfc(unicode.trim(visible))
+// A lost colon comes before the length, since the words that it leaves in a name can make that
+// long.
+fn read_name(written: Str) -> Str {
+  name = unicode.trim(written)
+  if looks_blank(name) { fail Mistake.empty_name }
+  if has_puzzle_after_start(name) or ends_with_level_column(name) { fail Mistake.missing_colon }
+  if unicode.grapheme_count(name) > max_name_length { fail Mistake.long_name }
+  name
 }
 
 // As in "Ann Lee puzzle 50, hard". A spare sheet can still be called "Puzzle 1".
 fn has_puzzle_after_start(name: Str) -> Bool {
-  words = unicode.trim_where(name, letter => leaves_no_mark(letter)).lower_ascii()
-  after_each = words.trim_prefix("puzzle").split_text("puzzle")[1..]
-  after_each.any(rest => unicode.trim(rest).get(0) is some(byte) and byte.is_digit())
+  words = name.lower_ascii()
+  parts = words.split_text("puzzle")  // The word comes before each part but the first.
+  for index in 1..parts.size {
+    begins_name = index == 1 and looks_blank(parts[0])
+    if not begins_name and starts_with_digit(unicode.trim(parts[index])) { return true }
+  }
+
+  false
 }
+
+fn starts_with_digit(text: Str) -> Bool { text.get(0) is some(byte) and byte.is_digit() }
 
 // As in a spreadsheet's "Ann Lee,hard".
 fn ends_with_level_column(name: Str) -> Bool {
@@ -115,12 +113,26 @@ fn ends_with_level_column(name: Str) -> Bool {
   not earlier_columns.is_empty() and Level.from_name(unicode.trim(last).lower_ascii()) is not none
 }
 
+// A repeat comes before the class's size, since deleting it may be all that the list needs.
+fn check_can_join(name: Str, names_seen: [Text]) {
+  if names_seen.has(as_seen(name)) { fail Mistake.repeated_name }
+  if names_seen.size >= max_pupils { fail Mistake.too_many_pupils }
+}
+
+// Reads "hard" or "puzzle 50, hard".
+fn read_level_or_puzzle(written: Str) -> (u32?, Level) {
+  words = unicode.trim(written).lower_ascii()
+  if Level.from_name(words) is some(level) { return (none, level) }
+  if not looks_like_puzzle(words) { fail Mistake.unknown_level }
+  (number, level) = parse_puzzle(words) else fail Mistake.bad_puzzle
+  (number, level)
+}
+
 // A near miss counts too, such as "50, hard", so that its message shows the right form.
 fn looks_like_puzzle(words: Str) -> Bool {
   words.contains("puzzle") or words.bytes.any(byte => byte.is_digit() or byte == ',')
 }
 
-// Reads "puzzle 50, hard".
 fn parse_puzzle(words: Str) -> (u32, Level)? {
   (digits, level_name) = (try words.strip_prefix("puzzle")).cut(',')
   number = try u32.of(try unicode.trim(digits).parse_digits(10))
