@@ -20,7 +20,7 @@ table Column | x: Int | title: Str {
 
 pub fn draw(pack: Pack) -> Html {
   var body = Column.all.map(column => cell(column, table_y, column.title, "bold"))
-  for index, given in pack.assignments { body.push(row(given, index)) }
+  for index, assignment in pack.assignments { body.push(row(assignment, index)) }
   page.titled(
     "Where the Flocks Landed: the Answers",
     pack.assignments.size.with_noun("pupil", "pupils"),
@@ -28,16 +28,16 @@ pub fn draw(pack: Pack) -> Html {
   )
 }
 
-fn row(given: Assignment, index: Size) -> Html {
+fn row(assignment: Assignment, index: Size) -> Html {
   top = table_y + row_height * (index + 1)
-  puzzle = given.puzzle
+  puzzle = assignment.puzzle
   name_room = Column.number.x - Column.pupil.x - 12
   cells: List<Html> = [
-    page.fitted_name(Column.pupil.x, baseline(top), given.pupil.name, font_size, name_room),
-    cell(:number, top, "{given.number}"),
-    cell(:level, top, given.pupil.level.name),
+    page.fitted_name(Column.pupil.x, baseline(top), assignment.pupil.name, font_size, name_room),
+    cell(:number, top, "{assignment.number}"),
+    cell(:level, top, assignment.pupil.level.name),
     cell(:landing, top, puzzle.landing.square.reference(), "bold"),
-    cell(:place, top, story.landing_name(puzzle, given.number), "bold"),
+    cell(:place, top, story.landing_name(puzzle, assignment.number), "bold"),
     cell(:start, top, puzzle.start.square.reference()),
     cell(:heading, top, puzzle.start.heading.name),
   ]

@@ -44,7 +44,7 @@ claim before print_diary(entries, sheet, key) {
 // For a class, it's each pupil and their number, and the files' names hold no answer either.
 claim before print_class(numbers, pupils_name, teacher_name) {
   any Pack.new(_, _) returned made {
-    numbers == made.assignments.map(given => (given.pupil, given.number))
+    numbers == made.assignments.map(assignment => (assignment.pupil, assignment.number))
       and numbers.first() is some((_, first))
       and any file_stem(_) returned stem {
         pupils_name == "{stem}-{first}-pupils.html"
@@ -56,11 +56,13 @@ claim before print_class(numbers, pupils_name, teacher_name) {
 // A pack that's saved is for the list that was read, and has each puzzle that a line gives.
 claim before pack_files.save(saved, _, _, _) {
   any class_list.parse(_, _) returned pupils {
-    saved.assignments.map(given => given.pupil) == pupils and every given in saved.assignments {
-      if given.pupil.number is some(number) {
-        given.number == number and given.puzzle == maker.make(number, given.pupil.level)
+    saved.assignments.map(assignment => assignment.pupil) == pupils
+      and every assignment in saved.assignments {
+        if assignment.pupil.number is some(number) {
+          assignment.number == number
+            and assignment.puzzle == maker.make(number, assignment.pupil.level)
+        }
       }
-    }
   }
 }
 
@@ -108,7 +110,8 @@ fn make_pack(folder: Path, list: cli.File, count_from: u32, usual_level: Level) 
   teacher_name = "{stem}-{first_number}-teacher.html"
   pack_files.save(pack, folder, pupils_name, teacher_name)
 
-  print_class(pack.assignments.map(given => (given.pupil, given.number)), pupils_name, teacher_name)
+  numbers = pack.assignments.map(assignment => (assignment.pupil, assignment.number))
+  print_class(numbers, pupils_name, teacher_name)
 }
 
 // UTF-16 without a byte order mark can pass for UTF-8, but for its zero bytes.

@@ -1,17 +1,17 @@
 import ./level { Level }
 
-fn numbers(levels: [Level], first_number: u32) -> List<u32> {
-  mixed_numbers(levels.map(level => (none, level)), first_number)
+fn numbers(levels: [Level], count_from: u32) -> List<u32> {
+  mixed_numbers(levels.map(level => (none, level)), count_from)
 }
 
 // Each line has a level, and may give a puzzle's number.
-fn mixed_numbers(lines: [(u32?, Level)], first_number: u32) -> List<u32> {
+fn mixed_numbers(lines: [(u32?, Level)], count_from: u32) -> List<u32> {
   var pupils = List<Pupil>()
   for index, (number, level) in lines {
     pupils.push(Pupil { line_number: index + 1, name: "Ann", level, number })
   }
 
-  Pack(pupils, first_number).assignments.map(given => given.number)
+  Pack(pupils, count_from).assignments.map(assignment => assignment.number)
 }
 
 expect numbers([:easy, :easy, :easy, :easy, :easy], 4) == [4, 5, 6, 8, 10]

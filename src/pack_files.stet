@@ -24,11 +24,13 @@ const print_style: Html = """
 
 fn for_pupils(pack: Pack) -> Text {
   var pages = List<Html>()
-  for given in pack.assignments {
-    (land, entries, pupil) = (given.puzzle.land, given.puzzle.entries, given.pupil)
+  for assignment in pack.assignments {
+    (land, entries, pupil) = (assignment.puzzle.land, assignment.puzzle.entries, assignment.pupil)
     starts = working.starts(land, entries).size
-    pages.push(puzzle_sheet.draw(land, entries, given.number, pupil.level, pupil.name))
-    pages.push(working_sheet.empty(starts, entries.size, given.number, pupil.level, pupil.name))
+    pages.push(puzzle_sheet.draw(land, entries, assignment.number, pupil.level, pupil.name))
+    pages.push(
+      working_sheet.empty(starts, entries.size, assignment.number, pupil.level, pupil.name)
+    )
   }
 
   document("Where Did the Flock Land?", pages)
@@ -36,10 +38,10 @@ fn for_pupils(pack: Pack) -> Text {
 
 fn for_teacher(pack: Pack) -> Text {
   var pages: List<Html> = [answer_sheet.draw(pack)]
-  for given in pack.assignments {
-    pupil = given.pupil
-    pages.push(key_sheet.draw(given.puzzle, given.number, pupil.level, pupil.name))
-    pages.push(working_sheet.filled(given.puzzle, given.number, pupil.level, pupil.name))
+  for assignment in pack.assignments {
+    pupil = assignment.pupil
+    pages.push(key_sheet.draw(assignment.puzzle, assignment.number, pupil.level, pupil.name))
+    pages.push(working_sheet.filled(assignment.puzzle, assignment.number, pupil.level, pupil.name))
   }
 
   document("Where the Flock Landed: for the Teacher", pages)
