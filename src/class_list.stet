@@ -70,9 +70,9 @@ pub fn parse(list: Str, usual_level: Level) -> List<Pupil> {
   pupils
 }
 
-// Only a line's first mistake is reported, so the order of these steps decides the message. It has
-// to be a name before it's compared with the others, and what follows the colon only matters once
-// the pupil can join the class.
+// Only a line's first mistake is reported, so the order of these steps decides the message. A name
+// has to be sound before it's compared with the others, and what follows the colon only matters
+// once the pupil can join the class.
 fn next_pupil(line: Str, line_number: Int, usual_level: Level, names_seen: [Text]) -> Pupil {
   (before_colon, after_colon) = line.cut(':')
   name = read_name(before_colon)
@@ -82,8 +82,7 @@ fn next_pupil(line: Str, line_number: Int, usual_level: Level, names_seen: [Text
   Pupil { line_number, name, level, number }
 }
 
-// A lost colon comes before the length, since the words that it leaves in a name can make that
-// long.
+// A lost colon comes before the length, since the words that it adds can make a name too long.
 fn read_name(written: Str) -> Str {
   name = unicode.trim(written)
   if looks_blank(name) { fail Mistake.empty_name }
