@@ -1,64 +1,11 @@
-// Binds a pack's pages into two files that a browser prints in one go, and saves them.
+// Saves a pack's two files, so that the pupils' is never beside another pack's answers.
 import file_changes { PendingFile, SaveOptions }
 import io
-import markup
 import system
 import tasks
 import unix { FileControl }
-import ./answer_sheet
-import ./key_sheet
 import ./pack { Pack }
-import ./puzzle_sheet
-import ./working
-import ./working_sheet
-
-// Each SVG is a whole A4 page, so any margin or gap would spill onto another.
-const print_style: Html = """
-  <style>
-  @page \{ size: A4; margin: 0 \}
-  body \{ margin: 0 \}
-  svg \{ display: block; break-inside: avoid \}
-  svg + svg \{ break-before: page \}
-  </style>
-  """
-
-fn for_pupils(pack: Pack) -> Text {
-  var pages = List<Html>()
-  for assignment in pack.assignments {
-    (land, entries, pupil) = (assignment.puzzle.land, assignment.puzzle.entries, assignment.pupil)
-    starts = working.starts(land, entries).size
-    pages.push(puzzle_sheet.draw(land, entries, assignment.number, pupil.level, pupil.name))
-    pages.push(
-      working_sheet.empty(starts, entries.size, assignment.number, pupil.level, pupil.name)
-    )
-  }
-
-  document("Where Did the Flock Land?", pages)
-}
-
-fn for_teacher(pack: Pack) -> Text {
-  var pages: List<Html> = [answer_sheet.draw(pack)]
-  for assignment in pack.assignments {
-    pupil = assignment.pupil
-    pages.push(key_sheet.draw(assignment.puzzle, assignment.number, pupil.level, pupil.name))
-    pages.push(working_sheet.filled(assignment.puzzle, assignment.number, pupil.level, pupil.name))
-  }
-
-  document("Where the Flock Landed: for the Teacher", pages)
-}
-
-fn document(title: Str, pages: [Html]) -> Text {
-  html: Html = """
-    <!doctype html>
-    <html lang="en">
-    <head><meta charset="utf-8"><title>{title}</title>{print_style}</head>
-    <body>
-    {pages}</body>
-    </html>
-
-    """
-  html.xml()
-}
+import ./pack_pages
 
 // A save failed too late to keep the old pack.
 pub data PupilsFileGone { cause: io.Error }
@@ -73,7 +20,7 @@ pub PupilsFileGone is Shown {
 // touched until both new ones are on the disk. Then the old pupils' file goes first and the new one
 // comes last, so that it's never beside the wrong answers if the run stops.
 pub fn save(pack: Pack, path: Path, pupils_name: Str, teacher_name: Str) {
-  (pupils_html, teacher_html) = (for_pupils(pack), for_teacher(pack))
+  (pupils_html, teacher_html) = (pack_pages.for_pupils(pack), pack_pages.for_teacher(pack))
   pupils_path: Path = "{path}/{pupils_name}"
   io.make_folders(path)
   folder = lock_quietly(path)
