@@ -9,7 +9,7 @@ const row_height = 26  // A full class fits on one page.
 const font_size = 12
 
 table Column | x: Int | title: Str {
-  pupil      | 50     | "Name"
+  pupil_name | 50     | "Name"
   number     | 316    | "Number"
   level      | 396    | "Level"
   landing    | 456    | "Landed in"
@@ -30,12 +30,12 @@ pub fn draw(pack: Pack) -> Html {
 
 fn row(assignment: Assignment, index: Size) -> Html {
   top = table_y + row_height * (index + 1)
-  puzzle = assignment.puzzle
-  name_room = Column.number.x - Column.pupil.x - 12
+  (pupil, puzzle) = (assignment.pupil, assignment.puzzle)
+  name_room = Column.number.x - Column.pupil_name.x - 12
   cells: List<Html> = [
-    page.fitted_name(Column.pupil.x, baseline(top), assignment.pupil.name, font_size, name_room),
+    page.fitted_name(Column.pupil_name.x, baseline(top), pupil.name, font_size, name_room),
     cell(:number, top, "{assignment.number}"),
-    cell(:level, top, assignment.pupil.level.name),
+    cell(:level, top, pupil.level.name),
     cell(:landing, top, puzzle.landing.square.reference(), "bold"),
     cell(:place, top, story.landing_name(puzzle, assignment.number), "bold"),
     cell(:start, top, puzzle.start.square.reference()),

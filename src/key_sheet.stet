@@ -3,9 +3,8 @@ import markup
 import unicode/wrapping
 import ./diary { Entry }
 import ./grid { MapSize, Position, Square }
-import ./level { Level }
 import ./map_drawing { Frame, cell }
-import ./page { margin }
+import ./page { Label, margin }
 import ./puzzle { Puzzle }
 import ./story
 import ./tracker { Candidate, leads_to }
@@ -60,11 +59,11 @@ fn stage_after(puzzle: Puzzle, index: Size) -> Stage {
   Stage { flock, fitting, ruled_out }
 }
 
-pub fn draw(puzzle: Puzzle, number: u32, level: Level, pupil: Str? = none) -> Html {
+pub fn draw(puzzle: Puzzle, label: Label) -> Html {
   land = puzzle.land
-  names = story.place_names(land, number)
+  names = story.place_names(land, label.number)
   stages = List.filled_by(puzzle.entries.size, index => stage_after(puzzle, index))
-  place = story.landing_name(puzzle, number)
+  place = story.landing_name(puzzle, label.number)
   answer = "The flock landed in square {puzzle.landing.square.reference()}, at {place}. "
     + "It set out from {position_words(puzzle.start)}."
 
@@ -76,7 +75,7 @@ pub fn draw(puzzle: Puzzle, number: u32, level: Level, pupil: Str? = none) -> Ht
     panels_legend(),
   ]
   for index, stage in stages { body.push(panel(puzzle, index, stage)) }
-  page.svg("Where the Flock Landed: the Key", number, level, body, pupil)
+  page.svg("Where the Flock Landed: the Key", label, body)
 }
 
 fn position_words(position: Position) -> Text {

@@ -1,8 +1,16 @@
 import ./fixtures { at, valley, valley_diary }
 import ./ink
 import ./maker
-import ./paper
+import ./paper { Item }
 import ./pupil
+
+fn valley_key() -> Text {
+  draw(Puzzle(valley(), valley_diary()), Label { number: 1, level: :easy }).xml()
+}
+
+fn easy_3_key() -> List<Item> {
+  paper.read(draw(maker.make(3, :easy), Label { number: 3, level: :easy }).xml())
+}
 
 test "the last stage has the flock alone, and names the start that was ruled out" {
   stage = stage_after(Puzzle(valley(), valley_diary()), 2)
@@ -12,7 +20,7 @@ test "the last stage has the flock alone, and names the start that was ruled out
 }
 
 test "the key gives the answer, the route and a panel for each entry" {
-  svg = draw(Puzzle(valley(), valley_diary()), 1, :easy).xml()
+  svg = valley_key()
   expect svg.contains("The flock landed in square A2, at ")
   expect svg.contains("It set out from B3, facing west.")
   expect svg.contains(`class="route" points="69,9 9,9 9,69"`)
@@ -21,7 +29,7 @@ test "the key gives the answer, the route and a panel for each entry" {
 }
 
 test "printed in gray, the last panel's landing doesn't look like the journey that it rules out" {
-  key = paper.read(draw(Puzzle(valley(), valley_diary()), 1, :easy).xml())
+  key = paper.read(valley_key())
   drawn = paper.groups(key, "panel")[2].filter(item => item.tag == "path")
   [ruled_out, landing] = drawn else panic("there aren't two arrows")
   expect ["fill", "stroke"].any(part => {
@@ -48,16 +56,16 @@ fn printed_grays(mark: Mark, is_shared: Bool) -> (F64, F64) {
 }
 
 test "the landing place's name can be read when the flock comes in from the south" {
-  key = paper.read(draw(maker.make(3, :easy), 3, :easy).xml())
+  key = easy_3_key()
   expect key.any(item => item.words == "Trout Lake")
   expect not ink.faint_words(key).has("Trout Lake")
 }
 
 test "easy puzzle 3's windmill in F4 and lake in F5 aren't hidden by the route" {
-  key = paper.read(draw(maker.make(3, :easy), 3, :easy).xml())
+  key = easy_3_key()
   expect ink.hidden_pictures(pupil.read_map(key).items) == []
 }
 
 test "the start's arrow stands out when the flock leaves to the south, under it" {
-  expect ink.faint_arrows(paper.read(draw(maker.make(3, :easy), 3, :easy).xml())) == []
+  expect ink.faint_arrows(easy_3_key()) == []
 }

@@ -9,6 +9,7 @@ import ./level { Level }
 import ./maker
 import ./pack { Pack }
 import ./pack_files
+import ./page { Label }
 import ./puzzle_sheet
 import ./wording
 
@@ -83,19 +84,20 @@ fn run(options: Options) {
 
 fn make_puzzle(folder: Path, number: u32, level: Level) {
   puzzle = maker.make(number, level)
+  label = Label { number, level }
 
   // The names hold all that decides the puzzle, so a key never sits beside another puzzle's sheet.
   sheet_name = "flock-{number}-{level.name}-puzzle.svg"
   key_name = "flock-{number}-{level.name}-key.svg"
   io.make_folders(folder)
-  io.save("{folder}/{key_name}", key_sheet.draw(puzzle, number, level).xml())
-  sheet = puzzle_sheet.draw(puzzle.land, puzzle.entries, number, level)
+  io.save("{folder}/{key_name}", key_sheet.draw(puzzle, label).xml())
+  sheet = puzzle_sheet.draw(puzzle.land, puzzle.entries, label)
   io.save("{folder}/{sheet_name}", sheet.xml())
 
   print_diary(puzzle.entries, sheet_name, key_name)
 }
 
-// This may be run in front of a class. It's given no map, so it can't work out the answer.
+// This may be run in front of a class. It's handed no map, so it can't work out the answer.
 fn print_diary(entries: [Entry], sheet_name: Str, key_name: Str) {
   for index, line in wording.diary_lines(entries) { Console.print("{index + 1}. {line}") }
   Console.print("Saved {sheet_name} and {key_name}.")
@@ -128,7 +130,7 @@ fn file_stem(path: Str) -> Text {
   if stem.is_empty() { name } else { stem }
 }
 
-// It's given no puzzles, so it can't give an answer away.
+// It's handed no puzzles, so it can't give an answer away.
 fn print_class(numbers: [(Pupil, u32)], pupils_name: Str, teacher_name: Str) {
   for (pupil, number) in numbers {
     Console.print("{safe_for_terminal(pupil.name)}: puzzle {number}, {pupil.level.name}")

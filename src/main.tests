@@ -84,14 +84,15 @@ test "the first and the last number print their diaries" with scenarios {
 
 test "making a puzzle again replaces its files with just what was drawn" with scenarios {
   puzzle = maker.make(3, :easy)
+  label = Label { number: 3, level: :easy }
   with_tool(() => {
     expect run_command("sheets -n 3 -l easy").exit_code == 0
     write_file("sheets/flock-3-easy-puzzle.svg", "spoiled")
     write_file("sheets/flock-3-easy-key.svg", "spoiled")
     expect run_command("sheets -n 3 -l easy").exit_code == 0
     expect read_file("sheets/flock-3-easy-puzzle.svg")
-      == puzzle_sheet.draw(puzzle.land, puzzle.entries, 3, :easy).xml()
-    expect read_file("sheets/flock-3-easy-key.svg") == key_sheet.draw(puzzle, 3, :easy).xml()
+      == puzzle_sheet.draw(puzzle.land, puzzle.entries, label).xml()
+    expect read_file("sheets/flock-3-easy-key.svg") == key_sheet.draw(puzzle, label).xml()
   })
 }
 

@@ -3,6 +3,7 @@ import ./ink
 import ./key_sheet
 import ./level { Level }
 import ./maker
+import ./page { Label }
 import ./paper { Item }
 import ./pupil { Arrow, Chart }
 import ./puzzle_sheet
@@ -11,26 +12,30 @@ import ./working_sheet
 test "a pupil with only the printed sheet finds what the key shows" (number: u32, level: Level) {
   set_time_limit(120s)
   puzzle = maker.make(number, level)
+  label = Label { number, level }
   expect_pupil_agrees_with_key(
-    puzzle_sheet.draw(puzzle.land, puzzle.entries, number, level).xml(),
-    key_sheet.draw(puzzle, number, level).xml(),
+    puzzle_sheet.draw(puzzle.land, puzzle.entries, label).xml(),
+    key_sheet.draw(puzzle, label).xml(),
   )
 }
 
 test "a pupil fills in the table just as the teacher's copy has it" (number: u32, level: Level) {
   set_time_limit(120s)
   puzzle = maker.make(number, level)
+  label = Label { number, level }
+  named = Label { ..label, pupil_name: "Ann" }
   expect_filled_table(
-    paper.read(puzzle_sheet.draw(puzzle.land, puzzle.entries, number, level).xml()),
-    paper.read(working_sheet.filled(puzzle, number, level, "Ann").xml()),
+    paper.read(puzzle_sheet.draw(puzzle.land, puzzle.entries, label).xml()),
+    paper.read(working_sheet.filled(puzzle, named).xml()),
   )
 }
 
 test "no word or arrow is lost in what's painted under or over it" (number: u32, level: Level) {
   set_time_limit(120s)
   puzzle = maker.make(number, level)
-  sheet = paper.read(puzzle_sheet.draw(puzzle.land, puzzle.entries, number, level).xml())
-  key = paper.read(key_sheet.draw(puzzle, number, level).xml())
+  label = Label { number, level }
+  sheet = paper.read(puzzle_sheet.draw(puzzle.land, puzzle.entries, label).xml())
+  key = paper.read(key_sheet.draw(puzzle, label).xml())
   expect ink.faint_words(sheet) == []
   expect ink.faint_words(key) == []
   expect ink.faint_arrows(key) == []

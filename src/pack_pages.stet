@@ -2,7 +2,8 @@
 import markup
 import ./answer_sheet
 import ./key_sheet
-import ./pack { Pack }
+import ./pack { Assignment, Pack }
+import ./page { Label }
 import ./puzzle_sheet
 import ./working
 import ./working_sheet
@@ -17,15 +18,14 @@ const print_style: Html = """
   </style>
   """
 
+// These sheets are handed parts of a puzzle and never the Puzzle, which holds the answer.
 pub fn for_pupils(pack: Pack) -> Text {
   var pages = List<Html>()
   for assignment in pack.assignments {
-    (land, entries, pupil) = (assignment.puzzle.land, assignment.puzzle.entries, assignment.pupil)
-    starts = working.starts(land, entries).size
-    pages.push(puzzle_sheet.draw(land, entries, assignment.number, pupil.level, pupil.name))
-    pages.push(
-      working_sheet.empty(starts, entries.size, assignment.number, pupil.level, pupil.name)
-    )
+    (land, entries) = (assignment.puzzle.land, assignment.puzzle.entries)
+    label = label_for(assignment)
+    pages.push(puzzle_sheet.draw(land, entries, label))
+    pages.push(working_sheet.empty(working.starts(land, entries).size, entries.size, label))
   }
 
   document("Where Did the Flock Land?", pages)
@@ -34,12 +34,17 @@ pub fn for_pupils(pack: Pack) -> Text {
 pub fn for_teacher(pack: Pack) -> Text {
   var pages: List<Html> = [answer_sheet.draw(pack)]
   for assignment in pack.assignments {
-    pupil = assignment.pupil
-    pages.push(key_sheet.draw(assignment.puzzle, assignment.number, pupil.level, pupil.name))
-    pages.push(working_sheet.filled(assignment.puzzle, assignment.number, pupil.level, pupil.name))
+    label = label_for(assignment)
+    pages.push(key_sheet.draw(assignment.puzzle, label))
+    pages.push(working_sheet.filled(assignment.puzzle, label))
   }
 
   document("Where the Flock Landed: for the Teacher", pages)
+}
+
+fn label_for(assignment: Assignment) -> Label {
+  pupil = assignment.pupil
+  Label { number: assignment.number, level: pupil.level, pupil_name: pupil.name }
 }
 
 fn document(title: Str, pages: [Html]) -> Text {

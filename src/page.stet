@@ -17,15 +17,18 @@ const page_style: Html = "<style>@page \{ size: A4; margin: 0 \}</style>"
 const name_x = 240
 const name_width = 350
 
-// The number and level are printed on every sheet, to pair a puzzle with its key.
-pub fn svg(title: Str, number: u32, level: Level, body: [Html], pupil: Str? = none) -> Html {
-  name: Html = if pupil is some(words) {
+// Which puzzle a sheet is for, and in a pack, whose it is. It's printed on every sheet, to pair a
+// puzzle with its key. The pupils' pages are handed it too, so it mustn't hold an answer.
+pub data Label { number: u32, level: Level, pupil_name: Text? = none }
+
+pub fn svg(title: Str, label: Label, body: [Html]) -> Html {
+  name: Html = if label.pupil_name is some(words) {
     fitted_name(name_x, 89, words, 14, name_width)
   } else {
     ""
   }
 
-  titled(title, "Puzzle {number}, {level.name}", [name] + body)
+  titled(title, "Puzzle {label.number}, {label.level.name}", [name] + body)
 }
 
 pub fn titled(title: Str, subtitle: Str, body: [Html]) -> Html {

@@ -12,7 +12,7 @@ test "the pictures are the ones that were checked by eye" {
 }
 
 test "a sheet asks the browser for a whole A4 page, so that it isn't split over two" {
-  sheet = paper.read(svg("A title", 1, :easy, []).xml())
+  sheet = paper.read(svg("A title", Label { number: 1, level: :easy }, []).xml())
   expect sheet[0].get("width") == "210mm" and sheet[0].get("height") == "297mm"
   expect sheet.filter(item => item.tag == "style").map(item => item.words)
     == [`@page { size: A4; margin: 0 }`]
@@ -20,7 +20,8 @@ test "a sheet asks the browser for a whole A4 page, so that it isn't split over 
 
 test "a pupil's name is shown as written, beside the number and level" {
   name = each("O'Neill, Zoë", `Sam & "Jo" <pair>`, "&lt;</text>")
-  texts = paper.texts(paper.read(svg("A title", 7, :hard, [], name).xml()))
+  label = Label { number: 7, level: :hard, pupil_name: name }
+  texts = paper.texts(paper.read(svg("A title", label, []).xml()))
   expect texts.map(text => text.words) == ["A title", "Puzzle 7, hard", name]
 }
 

@@ -1,11 +1,10 @@
-// The pupil's sheet. It's given the map and the diary but not the Puzzle, so it can't print the
+// The pupil's sheet. It's handed the map and the diary but not the Puzzle, so it can't print the
 // answer by mistake.
 import markup
 import ./countryside { Countryside, Terrain }
 import ./diary { Entry }
-import ./level { Level }
 import ./map_drawing { Frame }
-import ./page { margin }
+import ./page { Label, margin }
 import ./story
 import ./wording
 
@@ -13,27 +12,15 @@ const map_frame = Frame { x: 64, y: 140, width: 520, font_size: 14 }
 const sidebar_x = 600
 const diary_y = 712
 
-pub fn draw(
-  land: Countryside,
-  entries: [Entry],
-  number: u32,
-  level: Level,
-  pupil: Str? = none,
-) -> Html {
-  labels = map_drawing.labels(story.place_names(land, number), land.size)
-  page.svg(
-    "Where Did the Flock Land?",
-    number,
-    level,
-    [
-      introduction(),
-      map_frame.around(land.size, map_drawing.tiles(land) + labels),
-      sidebar(),
-      diary_page(entries, number),
-      instructions(pupil),
-    ],
-    pupil,
-  )
+pub fn draw(land: Countryside, entries: [Entry], label: Label) -> Html {
+  place_names = map_drawing.labels(story.place_names(land, label.number), land.size)
+  page.svg("Where Did the Flock Land?", label, [
+    introduction(),
+    map_frame.around(land.size, map_drawing.tiles(land) + place_names),
+    sidebar(),
+    diary_page(entries, label.number),
+    instructions(label.pupil_name),
+  ])
 }
 
 fn introduction() -> Html {
@@ -97,7 +84,7 @@ fn diary_page(entries: [Entry], number: u32) -> Html {
     """
 }
 
-fn instructions(pupil: Str?) -> Html {
+fn instructions(pupil_name: Str?) -> Html {
   rules = page.paragraph(margin, 948, [
     "• Left and right are the pilot's. In each entry the plane turns first, then flies, and then the pilot looks around.",
     "• “Below us” is the plane's own square. Anything else that she sees is in the very next square in that direction.",
@@ -105,8 +92,13 @@ fn instructions(pupil: Str?) -> Html {
     "• Nothing in the diary is past the edge of the map.",
     "• Tip: draw an arrow for every square and direction that fits entry 1. Follow each one until an entry rules it out.",
   ])
-  name: Html = if pupil is some(words) { page.fitted_name(114, 1082, words, 15, 630) } else { "" }
-  name_line_end = if pupil is none { 336 } else { 750 }
+  name: Html = if pupil_name is some(words) {
+    page.fitted_name(114, 1082, words, 15, 630)
+  } else {
+    ""
+  }
+
+  name_line_end = if pupil_name is none { 336 } else { 750 }
   """
     {rules}<g font-size="16" font-weight="bold">
     <text x="{margin}" y="1052">The flock landed in square</text><text x="344" y="1052">at a place called</text>

@@ -1,4 +1,5 @@
 import ./fixtures { valley, valley_diary }
+import ./level { Level }
 import ./maker
 import ./paper { Item }
 
@@ -9,13 +10,17 @@ fn without_entries(svg: Str) -> Text {
 test "nothing but the diary's own lines depends on the flight" {
   level = each(Level.all)
   puzzle = maker.make(1, level)
-  sheet = draw(puzzle.land, puzzle.entries, 1, level).xml()
-  another_flight = draw(puzzle.land, maker.make(2, level).entries, 1, level).xml()
+  label = Label { number: 1, level }
+  sheet = draw(puzzle.land, puzzle.entries, label).xml()
+  another_flight = draw(puzzle.land, maker.make(2, level).entries, label).xml()
   expect sheet != another_flight
   expect without_entries(sheet) == without_entries(another_flight)
 }
 
-fn printed_sheet() -> List<Item> { paper.read(draw(valley(), valley_diary(), 1, :easy).xml()) }
+fn printed_sheet(pupil_name: Text? = none) -> List<Item> {
+  label = Label { number: 1, level: :easy, pupil_name }
+  paper.read(draw(valley(), valley_diary(), label).xml())
+}
 
 fn only_text(sheet: [Item], words: Str) -> Item {
   [text] = sheet.filter(item => item.words == words) else panic("those words aren't there once")
@@ -88,7 +93,7 @@ test "the sheet asks for the landing place" {
 }
 
 test "a pupil's own sheet has their name filled in" {
-  sheet = paper.read(draw(valley(), valley_diary(), 1, :easy, "Ann Lee").xml())
+  sheet = printed_sheet("Ann Lee")
   blank = only_text(sheet, "Your name").spot.shifted(70.0, 0.0)
   expect paper.nearest(paper.texts(sheet), blank).words == "Ann Lee"
 }

@@ -1,7 +1,6 @@
 // The table of starts: an empty one for a pupil's working, and a filled one for the teacher.
 import markup
-import ./level { Level }
-import ./page { margin }
+import ./page { Label, margin }
 import ./puzzle { Puzzle }
 import ./story
 import ./wording
@@ -13,9 +12,9 @@ const row_height = 34      // A hard puzzle's 24 starts fit on one page.
 const entries_width = 504  // The entries' columns share this, and the reason has the rest.
 const reason_x = margin + entries_width
 
-// It's given neither the map nor the diary, so it can't give a start away. For the same reason, its
-// example is a square that's on no level's map.
-pub fn empty(starts: Size, entries: Size, number: u32, level: Level, pupil: Str) -> Html {
+// It's handed neither the map nor the diary, so it can't give a start away. For the same reason,
+// its example is a square that's on no level's map.
+pub fn empty(starts: Size, entries: Size, label: Label) -> Html {
   help = page.paragraph(margin, 138, [
     "• A start is a square and a direction. Find all that fit entry 1, and write each in its own row, under “Entry 1”.",
     "• Write the square, and then N, E, S or W for the way the plane faces. On a larger map, Z20(S) would be Z20, facing south.",
@@ -26,13 +25,13 @@ pub fn empty(starts: Size, entries: Size, number: u32, level: Level, pupil: Str)
     "the pilot looked past the edge, she saw something else, or she was facing another way. One row will reach the end.",
   ])
   rows = List.filled_by(starts, index => ruled_row(row_top(index), entries, []))
-  page.svg("Your Working", number, level, [help, more, headings(starts, entries)] + rows, pupil)
+  page.svg("Your Working", label, [help, more, headings(starts, entries)] + rows)
 }
 
-pub fn filled(puzzle: Puzzle, number: u32, level: Level, pupil: Str) -> Html {
+pub fn filled(puzzle: Puzzle, label: Label) -> Html {
   rows = working.rows(puzzle.land, puzzle.entries)
   entries = puzzle.entries.size
-  place = story.landing_name(puzzle, number)
+  place = story.landing_name(puzzle, label.number)
   help = page.paragraph(margin, 138, [
     "• Each row follows one start. A box has the plane's square and heading after that entry.",
     "• A cross marks the entry that rules the start out.",
@@ -40,7 +39,7 @@ pub fn filled(puzzle: Puzzle, number: u32, level: Level, pupil: Str) -> Html {
   ])
   var body: List<Html> = [help, headings(rows.size, entries)]
   for index, row in rows { body.push(filled_row(row, row_top(index), entries, place)) }
-  page.svg("The Working, Filled In", number, level, body, pupil)
+  page.svg("The Working, Filled In", label, body)
 }
 
 fn row_top(index: Size) -> Int { table_y + row_height * (index + 1) }
