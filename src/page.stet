@@ -48,19 +48,15 @@ pub fn titled(title: Str, subtitle: Str, body: [Html]) -> Html {
 // Only the browser knows how wide a name is, so one that might not fit is told how wide to be. A
 // letter is taken to be at most an em for each of its bytes, and usually just over half an em.
 pub fn fitted_name(x: Int, y: Int, name: Str, font_size: Int, room: Int) -> Html {
-  length = min(unicode.display_width(name) * font_size * 55 / 100, room)
-  if name.size * font_size <= room {
-    """
-      <text x="{x}" y="{y}" font-size="{font_size}" font-weight="bold" xml:space="preserve">{name}</text>
+  might_not_fit = name.size * font_size > room
+  usual_width = unicode.display_width(name) * font_size * 55 / 100
+  length: Int? = if might_not_fit { min(usual_width, room) } else { none }
+  adjust: Literal? = if might_not_fit { "spacingAndGlyphs" } else { none }
+  """
+    <text x="{x}" y="{y}" font-size="{font_size}" font-weight="bold" xml:space="preserve"
+      textLength="{length}" lengthAdjust="{adjust}">{name}</text>
 
-      """
-  } else {
     """
-      <text x="{x}" y="{y}" font-size="{font_size}" font-weight="bold" xml:space="preserve"
-        textLength="{length}" lengthAdjust="spacingAndGlyphs">{name}</text>
-
-      """
-  }
 }
 
 pub fn heading(x: Int, y: Int, words: Str) -> Html {
@@ -70,17 +66,30 @@ pub fn heading(x: Int, y: Int, words: Str) -> Html {
     """
 }
 
-// Lines of small print, where y is the first one's baseline.
+// Lines of words, where y is the first one's baseline.
 pub fn paragraph(x: Int, y: Int, lines: [Text]) -> Html {
-  var drawn = List<Html>()
-  for index, line in lines {
-    drawn.push("""
-      <text x="{x}" y="{y + 17 * index}" font-size="12.5">{line}</text>
+  drawn = List.filled_by(lines.size, index => line_of_paragraph(x, y, index, lines[index]))
+  "{drawn}"
+}
 
-      """)
+// A paragraph with a bullet for each item. If an item has more lines, they're indented under it.
+pub fn bullets(x: Int, y: Int, items: [Text]) -> Html {
+  var drawn = List<Html>()
+  for item in items {
+    for index, line in item.lines() {
+      (indent, bullet) = if index == 0 { (0, "• ") } else { (8, "") }
+      drawn.push(line_of_paragraph(x + indent, y, drawn.size, "{bullet}{line}"))
+    }
   }
 
   "{drawn}"
+}
+
+fn line_of_paragraph(x: Int, first_y: Int, index: Size, words: Str) -> Html {
+  """
+    <text x="{x}" y="{first_y + 17 * index}" font-size="12.5">{words}</text>
+
+    """
 }
 
 // An entry's number in a disc, centered on x and y.

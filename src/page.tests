@@ -30,3 +30,9 @@ test "a wide name is squeezed into its room, and a short one is left alone" {
   text = paper.read(fitted_name(0, 0, name, 12, 250).xml())[0]
   expect (text.get("textLength") else "none") == length
 }
+
+test "a bullet's second line is indented, and moves the next bullet down" {
+  lines = paper.texts(paper.read(bullets(40, 100, ["One,\nand more.", "Two."]).xml()))
+  expect lines.map(line => (line.spot.x, line.spot.y, line.words))
+    == [(40.0, 100.0, "• One,"), (48.0, 117.0, "and more."), (40.0, 134.0, "• Two.")]
+}

@@ -85,12 +85,12 @@ fn diary_page(entries: [Entry], number: u32) -> Html {
 }
 
 fn instructions(pupil_name: Str?) -> Html {
-  rules = page.paragraph(margin, 948, [
-    "• Left and right are the pilot's. In each entry the plane turns first, then flies, and then the pilot looks around.",
-    "• “Below us” is the plane's own square. Anything else that she sees is in the very next square in that direction.",
-    "• A landmark is any wood, lake or village. The plane only faces north, east, south or west, and never leaves the map.",
-    "• Nothing in the diary is past the edge of the map.",
-    "• Tip: draw an arrow for every square and direction that fits entry 1. Follow each one until an entry rules it out.",
+  rules = page.bullets(margin, 948, [
+    "Left and right are the pilot's. In each entry the plane turns first, then flies, and then the pilot looks around.",
+    "“Below us” is the plane's own square. Anything else that she sees is in the very next square in that direction.",
+    "A landmark is any wood, lake or village. The plane only faces north, east, south or west, and never leaves the map.",
+    "Nothing in the diary is past the edge of the map.",
+    "Tip: draw an arrow for every square and direction that fits entry 1. Follow each one until an entry rules it out.",
   ])
   name: Html = if pupil_name is some(words) {
     page.fitted_name(114, 1082, words, 15, 630)

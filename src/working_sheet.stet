@@ -15,27 +15,25 @@ const reason_x = margin + entries_width
 // It's handed neither the map nor the diary, so it can't give a start away. For the same reason,
 // its example is a square that's on no level's map.
 pub fn empty(starts: Size, entries: Size, label: Label) -> Html {
-  help = page.paragraph(margin, 138, [
-    "• A start is a square and a direction. Find all that fit entry 1, and write each in its own row, under “Entry 1”.",
-    "• Write the square, and then N, E, S or W for the way the plane faces. On a larger map, Z20(S) would be Z20, facing south.",
-    "• Follow the diary along each row. Under each entry, write where the plane is after that entry.",
-    "• If an entry doesn't fit, put a cross in its box and stop. In the last column, say why: the plane flew off the map,",
-  ])
-  more = page.paragraph(margin + 8, 206, [
-    "the pilot looked past the edge, she saw something else, or she was facing another way. One row will reach the end.",
+  help = page.bullets(margin, 138, [
+    "A start is a square and a direction. Find all that fit entry 1, and write each in its own row, under “Entry 1”.",
+    "Write the square, and then N, E, S or W for the way the plane faces. On a larger map, Z20(S) would be Z20, facing south.",
+    "Follow the diary along each row. Under each entry, write where the plane is after that entry.",
+    "If an entry doesn't fit, put a cross in its box and stop. In the last column, say why: the plane flew off the map,\n"
+      + "the pilot looked past the edge, she saw something else, or she was facing another way. One row will reach the end.",
   ])
   rows = List.filled_by(starts, index => ruled_row(row_top(index), entries, []))
-  page.svg("Your Working", label, [help, more, headings(starts, entries)] + rows)
+  page.svg("Your Working", label, [help, headings(starts, entries)] + rows)
 }
 
 pub fn filled(puzzle: Puzzle, label: Label) -> Html {
   rows = working.rows(puzzle.land, puzzle.entries)
   entries = puzzle.entries.size
   place = story.landing_name(puzzle, label.number)
-  help = page.paragraph(margin, 138, [
-    "• Each row follows one start. A box has the plane's square and heading after that entry.",
-    "• A cross marks the entry that rules the start out.",
-    "• The real journey is in bold, inside a heavy outline.",
+  help = page.bullets(margin, 138, [
+    "Each row follows one start. A box has the plane's square and heading after that entry.",
+    "A cross marks the entry that rules the start out.",
+    "The real journey is in bold, inside a heavy outline.",
   ])
   var body: List<Html> = [help, headings(rows.size, entries)]
   for index, row in rows { body.push(filled_row(row, row_top(index), entries, place)) }
