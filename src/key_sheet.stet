@@ -4,10 +4,12 @@ import unicode/wrapping
 import ./diary { Entry }
 import ./grid { MapSize, Position, Square }
 import ./map_drawing { Frame, cell }
+import ./mark { Mark, arrow }
 import ./page { Label, margin }
 import ./puzzle { Puzzle }
+import ./stage { Stage, stage_after }
 import ./story
-import ./tracker { Candidate, leads_to }
+import ./tracker { Candidate }
 import ./wording
 
 const journey_frame = Frame { x: 62, y: 130, width: 360, font_size: 12 }
@@ -15,49 +17,6 @@ const corner_offset = 21  // How far the route's marks are from a square's cente
 const panels_y = 574
 const panel_height = 268  // This leaves room for the longest caption at any level.
 const max_panel_map_width = 180
-
-// What one entry does to the search.
-data Stage {
-  flock: Position,
-  fitting: List<Candidate>,
-  ruled_out: List<Candidate>,  // As they were before the entry. The first entry's aren't listed.
-}
-
-fn stage_after(puzzle: Puzzle, index: Size) -> Stage {
-  require index < puzzle.entries.size
-  claim every candidate: Candidate {
-    result.fitting.has(candidate)
-      == (leads_to(puzzle.land, puzzle.entries[..index + 1], candidate.start) == candidate.now)
-  }
-
-  claim leads_to(puzzle.land, puzzle.entries[..index + 1], puzzle.start) == result.flock
-
-  // The starts that it rules out are those that fitted until this entry, and don't fit it.
-  claim every candidate: Candidate {
-    result.ruled_out.has(candidate)
-      == (index > 0
-        and leads_to(puzzle.land, puzzle.entries[..index], candidate.start) == candidate.now
-        and leads_to(puzzle.land, puzzle.entries[..index + 1], candidate.start) is none)
-  }
-
-  fitting = tracker.candidates(puzzle.land, puzzle.entries[..index + 1])
-  flock = fitting.first_where(candidate => candidate.start == puzzle.start)?.now
-    else panic("a puzzle's start fits every entry")
-  var ruled_out: List<Candidate> = if index == 0 {
-    []
-  } else {
-    tracker.candidates(puzzle.land, puzzle.entries[..index])
-  }
-
-  prove every start: Position {
-    if leads_to(puzzle.land, puzzle.entries[..index + 1], start) is some(now) {
-      fitting.has(Candidate { start, now })
-    }
-  }
-
-  ruled_out.retain(earlier => not fitting.any(candidate => candidate.start == earlier.start))
-  Stage { flock, fitting, ruled_out }
-}
 
 pub fn draw(puzzle: Puzzle, label: Label) -> Html {
   land = puzzle.land
@@ -180,22 +139,6 @@ fn small_print(x: Int, y: Int, words: Str, width: Int) -> List<Html> {
   drawn
 }
 
-// Any two marks differ in the darkness of their fill or outline, for a key that's printed in gray.
-table Mark  | fill: Literal | outline: Literal | meaning: Str {
-  flock     | "#f4c542"     | "#3d0c06"        | "the real flock"
-  fits      | "#1d3f72"     | "#1d3f72"        | "also fits so far"
-  ruled_out | "#fff"        | "#858585"        | "ruled out by what the pilot saw"
-}
-
-// In a shared square, an arrow shrinks toward the side that it faces, so that four don't overlap.
-fn arrow(mark: Mark, x: Int, y: Int, degrees: Int, is_shared: Bool = false) -> Html {
-  shape: Literal = if is_shared { "M0-31l10 19h-20z" } else { "M0-22l19 42l-19-11l-19 11z" }
-  """
-    <path class="{mark}" transform="translate({x} {y}) rotate({degrees})" d="{shape}" fill="{mark.fill}" stroke="{mark.outline}" stroke-width="4" stroke-linejoin="round"/>
-
-    """
-}
-
 fn panels_legend() -> Html {
   var drawn: List<Html> = [page.heading(margin, panels_y - 38, "How the candidates dwindle")]
   for index, mark in Mark.all {
@@ -234,28 +177,6 @@ fn panel(puzzle: Puzzle, index: Size, stage: Stage) -> Html {
     {page.badge(x + 10, y + 8, index + 1)}{count}{map}{caption}</g>
 
     """
-}
-
-fn Stage.marks(self, entry: Entry, size: MapSize) -> List<(Mark, Position)> {
-  // Every position that still fits is marked as fitting, and no other.
-  claim every position: Position {
-    is_fitting = @fitting.any(candidate => candidate.now == position)
-    result.has((:flock, position)) == (is_fitting and position == @flock)
-      and result.has((:fits, position)) == (is_fitting and position != @flock)
-  }
-
-  var marks = List<(Mark, Position)>()
-  for candidate in @ruled_out {
-    if entry.leg?.flown_from(candidate.now, size) is some(reached) {
-      marks.push((:ruled_out, reached))
-    }
-  }
-
-  for candidate in @fitting {
-    marks.push((if candidate.now == @flock { :flock } else { :fits }, candidate.now))
-  }
-
-  marks
 }
 
 fn arrows(marks: [(Mark, Position)], size: MapSize) -> List<Html> {

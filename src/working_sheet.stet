@@ -1,5 +1,6 @@
 // The table of starts: an empty one for a pupil's working, and a filled one for the teacher.
 import markup
+import ./mark { Mark }
 import ./page { Label, margin }
 import ./puzzle { Puzzle }
 import ./story
@@ -63,7 +64,7 @@ fn filled_row(row: Row, top: Int, entries: Size, place: Str) -> Html {
       """
   } else {
     """
-      <rect x="{margin}" y="{top + 1}" width="{table_width}" height="{row_height - 2}" fill="#f4c542" stroke="#3d0c06" stroke-width="3"/>
+      <rect x="{margin}" y="{top + 1}" width="{table_width}" height="{row_height - 2}" fill="{Mark.flock.fill}" stroke="{Mark.flock.outline}" stroke-width="3"/>
       <g font-weight="bold">{cells}{last_cell(top, "landed at {place}")}</g>
       """
   }
