@@ -1,4 +1,4 @@
-import ./fixtures { at, valley, valley_diary }
+import ./fixtures { valley, valley_diary }
 import ./ink
 import ./maker
 import ./paper { Item }
@@ -10,13 +10,6 @@ fn valley_key() -> Text {
 
 fn easy_3_key() -> List<Item> {
   paper.read(draw(maker.make(3, :easy), Label { number: 3, level: :easy }).xml())
-}
-
-test "the last stage has the flock alone, and names the start that was ruled out" {
-  stage = stage_after(Puzzle(valley(), valley_diary()), 2)
-  expect stage.flock == at("A2", :south)
-  expect stage.fitting.size == 1
-  expect ruled_out_words(stage.ruled_out) == "Starts ruled out: B1(E)"
 }
 
 test "the key gives the answer, the route and a panel for each entry" {

@@ -46,6 +46,14 @@ pub fn labels(names: Map<Square, Text>, size: MapSize) -> List<Html> {
   drawn
 }
 
+// Fades the map, so that what's drawn over it stands out.
+pub fn veil(size: MapSize, opacity: F64) -> Html {
+  """
+    <rect width="{size * cell}" height="{size * cell}" fill="#fff" opacity="{opacity}"/>
+
+    """
+}
+
 // Where a map goes on the page. Its letters and numbers go just outside.
 pub data Frame { x: Int, y: Int, width: Int, font_size: Int }
 

@@ -1,6 +1,7 @@
 // The A4 page that each sheet is drawn on, at 96 units to the inch.
 import markup
 import unicode
+import unicode/wrapping
 import ./level { Level }
 
 pub const width = 794
@@ -90,6 +91,19 @@ fn line_of_paragraph(x: Int, first_y: Int, index: Size, words: Str) -> Html {
     <text x="{x}" y="{first_y + 17 * index}" font-size="12.5">{words}</text>
 
     """
+}
+
+// SVG doesn't wrap text, so this estimates each word's width.
+pub fn small_print(x: Int, y: Int, words: Str, room: Int) -> List<Html> {
+  var drawn = List<Html>()
+  for index, line in wrapping.at_spaces(words, F64(room), word => 5.2 * F64(word.char_count())) {
+    drawn.push("""
+      <text class="small" x="{x}" y="{y + 12 * index}" font-size="10">{line}</text>
+
+      """)
+  }
+
+  drawn
 }
 
 // An entry's number in a disc, centered on x and y.
