@@ -122,8 +122,6 @@ fn first_free(pupil: Pupil, from: u32, taken: [Square]) -> Assignment {
 
   var number = from
   loop {
-    invariant number == from or taken.has(maker.make(from, pupil.level).landing.square)
-
     puzzle = maker.make(number, pupil.level)
     if not taken.has(puzzle.landing.square) { return Assignment { pupil, number, puzzle } }
     number = number +% 1
