@@ -12,9 +12,10 @@ const panels_y = 574
 const panel_height = 268  // This leaves room for the longest caption at any level.
 const max_panel_map_width = 180
 
-pub fn draw(puzzle: Puzzle, stages: [Stage]) -> Html {
-  panels = List.filled_by(stages.size, index => panel(puzzle, index, stages[index]))
-  "{legend()}{panels}"
+pub fn draw(puzzle: Puzzle, stages: [Stage]) -> List<Html> {
+  var drawn: List<Html> = [legend()]
+  for index, stage in stages { drawn.push(panel(puzzle, index, stage)) }
+  drawn
 }
 
 fn legend() -> Html {

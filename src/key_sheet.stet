@@ -21,12 +21,13 @@ pub fn draw(puzzle: Puzzle, label: Label) -> Html {
   answer = "The flock landed in square {puzzle.landing.square.reference()}, at {place}. "
     + "It set out from {position_words(puzzle.start)}."
 
-  page.svg("Where the Flock Landed: the Key", label, [
+  var body: List<Html> = [
     page.heading(margin, 114, answer),
     key_map.draw(journey_frame, puzzle.land, names, flight),
     worked_diary(puzzle.entries, flight),
-    key_panels.draw(puzzle, stages),
-  ])
+  ]
+  body.append(key_panels.draw(puzzle, stages))
+  page.svg("Where the Flock Landed: the Key", label, body)
 }
 
 fn position_words(position: Position) -> Text {

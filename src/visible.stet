@@ -2,7 +2,8 @@
 // the spaces at either end.
 import unicode
 
-pub fn looks_blank(text: Str) -> Bool { visible_span(text).is_empty() }
+// Most blank lines are empty, which is quicker to test.
+pub fn looks_blank(text: Str) -> Bool { text.is_empty() or visible_span(text).is_empty() }
 
 // What names are compared by. Invisible characters go before accents are joined to their letters,
 // since one can come between the two.
